@@ -1,0 +1,20 @@
+# Notes
+
+## Open questions about the spec
+- **How does the migration name a hiding place?** The spec doesn't say. If the sock just lay beside
+  its last load, the palest specimen would give it away and nobody would need a pencil. So the sock
+  is shy: each basket and table stands in a habitat with one hiding place, and the sock roosts in
+  the only habitat where it never changed loads. Plate I says so.
+- **When have two loads "really met"?** Here, when they used the same basket or table, the earlier
+  one after its wash and the later one before its own. The notes give no times, since those would
+  give away the order of the washes.
+
+## Rules that must always hold
+1. The clues lead to exactly one hiding place, and it's the one that the second plate shows.
+2. The sock changes loads only at a basket or table that both loads used, and I'm never left to
+   choose between two.
+3. Each wash is visibly paler than the last, and I can still order them on a gray printout.
+4. The first plate doesn't give the answer away: I have to order the specimens to get it.
+5. Everything that a note names is on the map, where I can read it and tell its habitat.
+6. A seed always gives the same two plates, so I can print the answer later.
+7. The sock on the second plate is life size.
