@@ -1,0 +1,103 @@
+// The rules of the puzzle: where two loads met, and which hiding place a migration leads to.
+
+pub const wash_count = 8
+pub const washer_count = 8
+pub const dryer_count = 6
+
+// The places where loads can meet. Each stands in a habitat of its own, with one hiding place.
+pub table Place | is_basket: Bool | letter: Str {
+  basket_a      | true            | "A"
+  basket_b      | true            | "B"
+  basket_c      | true            | "C"
+  basket_d      | true            | "D"
+  basket_e      | true            | "E"
+  table_x       | false           | "X"
+  table_y       | false           | "Y"
+  table_z       | false           | "Z"
+}
+
+pub fn Place.title(self) -> Text {
+  if @is_basket { "Basket {@letter}" } else { "Table {@letter}" }
+}
+
+pub type Washer = Int where 1 <= it <= washer_count
+pub type Dryer = Int where 1 <= it <= dryer_count
+
+// One customer's washing. It's sorted before its wash at the table where it's folded afterward.
+pub data Load { came_in: Place, washer: Washer, dryer: Dryer, folded_at: Place, left_in: Place }
+  where came_in.is_basket and not folded_at.is_basket and left_in.is_basket
+
+pub fn Load.could_gain_sock_at(self, place: Place) -> Bool {
+  place == @came_in or place == @folded_at
+}
+
+pub fn Load.could_lose_sock_at(self, place: Place) -> Bool {
+  place == @folded_at or place == @left_in
+}
+
+pub fn Load.used(self, place: Place) -> Bool {
+  @could_gain_sock_at(place) or @could_lose_sock_at(place)
+}
+
+// What a reader sees: both specimens' notes name this place.
+spec fn both_name(a: Load, b: Load, place: Place) -> Bool {
+  (a.came_in == place or a.folded_at == place or a.left_in == place)
+    and (b.came_in == place or b.folded_at == place or b.left_in == place)
+}
+
+// The loads share this place and no other. `earlier` was there after its wash, and `later` before.
+spec fn met_only_at(earlier: Load, later: Load, place: Place) -> Bool {
+  (earlier.folded_at == place or earlier.left_in == place)
+    and (later.came_in == place or later.folded_at == place)
+    and every other: Place {
+      if both_name(earlier, later, other) { other == place }
+    }
+}
+
+// Returns where the sock went from one load to the next. It's none if it couldn't have, or if the
+// notes would leave a choice.
+pub fn crossing(earlier: Load, later: Load) -> Place? {
+  claim every place: Place { (result == place) == met_only_at(earlier, later, place) }
+
+  var shared_place: Place? = none
+  for place in [earlier.came_in, earlier.folded_at, earlier.left_in] {
+    if not later.used(place) { continue }
+    if shared_place is some(other) and other != place { return none }
+    shared_place = place
+  }
+
+  place = try shared_place
+  if earlier.could_lose_sock_at(place) and later.could_gain_sock_at(place) { place } else { none }
+}
+
+// A solved puzzle. `loads` is in the order of washing, and the sock left `loads[i]` at
+// `crossings[i]`. It hides in the habitat of `roost`.
+pub type Migration {
+  pub readonly loads: List<Load>,
+  pub readonly crossings: List<Place>,
+  pub readonly roost: Place,
+}
+  claim @loads.size == wash_count and @crossings.size == wash_count - 1
+  // The sock changes loads only where they really met.
+  claim every i in 0..@crossings.size { met_only_at(@loads[i], @loads[i + 1], @crossings[i]) }
+  // A reader who strikes off whatever neighboring shades share is left with the roost alone.
+  claim every place: Place {
+    (place == @roost)
+      == every i in 1..@loads.size { not both_name(@loads[i - 1], @loads[i], place) }
+  }
+
+// Solves the puzzle as a reader would. It's none unless the loads lead to exactly one hiding place.
+pub fn follow(loads: [Load]) -> Migration? {
+  if loads.size != wash_count { return none }
+
+  var crossings = List<Place>()
+  for i in 0..wash_count - 1 {
+    invariant crossings.size == i
+    invariant every j in 0..i { met_only_at(loads[j], loads[j + 1], crossings[j]) }
+
+    crossings.push(try crossing(loads[i], loads[i + 1]))
+  }
+
+  [roost] = Place.all.filter(place => not crossings.has(place)) else return none
+  Migration { loads, crossings, roost }
+}
