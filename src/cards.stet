@@ -1,0 +1,42 @@
+// Draws a specimen with its names and notes.
+import markup
+import ./clues
+import ./geometry { point }
+import ./ink { label }
+import ./specimens { Specimen }
+
+pub const width = 336.0
+pub const height = 274.0
+
+const remark_size = 14.5
+
+// The origin is the card's top left corner.
+pub fn draw(specimen: Specimen) -> Html {
+  parts = [
+    label(point(0.0, 28.0), "{specimen.number}.", 25.0, :bold),
+    label(point(28.0, 27.0), specimen.latin_name, 20.0, :italic),
+    label(point(28.0, 46.0), "{specimen.owner}’s {specimen.garment.title}", 14.5),
+    notes(specimen.load),
+    ink.paragraph(point(0.0, 240.0), specimen.remark, width, remark_size, :italic),
+  ]
+  "<g class='specimen'>\n{parts}</g>\n"
+}
+
+// The places where loads can meet are in bold, since a reader compares those.
+fn notes(load: clues.Load) -> Html {
+  rows: List<(Text, Text, ink.Face)> = [
+    ("Came in", load.came_in.title(), :bold),
+    ("Washed in", "Washer {load.washer}", :roman),
+    ("Dried in", "Dryer {load.dryer}", :roman),
+    ("Folded at", load.folded_at.title(), :bold),
+    ("Left in", load.left_in.title(), :bold),
+  ]
+  var parts = List<Html>()
+  for i, (event, place, face) in rows {
+    at = point(186.0, 130.0 + 20.0 * F64(i))
+    parts.push(label(at, event, 15.0, :italic))
+    parts.push(label(at.moved(74.0, 0.0), place, 15.5, face))
+  }
+
+  Html.join(parts)
+}

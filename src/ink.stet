@@ -1,0 +1,103 @@
+// The pen, the lettering and the paper that both plates share.
+import markup
+import unicode/wrapping
+import ./geometry { Point, point }
+
+pub const black = "#2b2420"
+pub const paper = "#faf5e8"
+
+// A3, landscape.
+pub const sheet_width = 1680
+pub const sheet_height = 1188
+
+pub table Face | style: Literal | weight: Literal | spacing: Literal {
+  roman        | "normal"       | "normal"        | "0"
+  italic       | "italic"       | "normal"        | "0"
+  bold         | "normal"       | "bold"          | "0"
+  capitals     | "normal"       | "normal"        | "0.11em"
+}
+
+pub type Anchor = start | middle | end
+
+pub fn label(
+  at: Point,
+  words: Str,
+  size: F64,
+  face: Face = :roman,
+  anchor: Anchor = :start,
+) -> Html {
+  shown = if face is :capitals { words.upper_ascii() } else { Text(words) }
+  """
+    <text x='{at.x.round_to(1)}' y='{at.y.round_to(1)}' font-size='{size}' font-style='{face.style}' font-weight='{face.weight}' letter-spacing='{face.spacing}' text-anchor='{anchor}' fill='{black}' stroke='none'>{shown}</text>
+
+    """
+}
+
+// A slightly generous estimate for Times, as an SVG can't measure or wrap its own text.
+pub fn text_width(words: Str, size: F64) -> F64 {
+  var ems = 0.0
+  for letter in words.chars {
+    ems += match letter {
+      ' ' | '.' | ',' | '\'' | 'i' | 'j' | 'l' | 't' => 0.28
+      'f' | 'r' | 's' | 'I' | '-' => 0.39
+      'm' | 'w' | 'A'..='Z' => 0.74
+      else => 0.5
+    }
+  }
+
+  ems * size
+}
+
+pub fn wrap(words: Str, width: F64, size: F64) -> List<Text> {
+  wrapping.at_spaces(words, width, word => text_width(word, size))
+}
+
+// `at` is on the first line's baseline.
+pub fn paragraph(
+  at: Point,
+  words: Str,
+  width: F64,
+  size: F64,
+  face: Face = :roman,
+  anchor: Anchor = :start,
+) -> Html {
+  var lines = List<Html>()
+  for i, line in wrap(words, width, size) {
+    lines.push(label(at.moved(0.0, F64(i) * size * 1.22), line, size, face, anchor))
+  }
+
+  Html.join(lines)
+}
+
+// Strokes SVG path data.
+pub fn stroke(path: Str, width: F64, color: Str = black) -> Html {
+  "<path d='{path}' stroke='{color}' stroke-width='{width}'/>\n"
+}
+
+// Fills SVG path data, and outlines it in black.
+pub fn shape(path: Str, fill: Str, outline: F64 = 1.0) -> Html {
+  "<path d='{path}' fill='{fill}' stroke-width='{outline}'/>\n"
+}
+
+// Moves a drawing's origin to `at`.
+pub fn placed(at: Point, parts: [Html]) -> Html { "<g transform='translate({at})'>\n{parts}</g>\n" }
+
+// Returns a whole SVG file, with a ruled border.
+pub fn sheet(title: Str, parts: [Html]) -> Text {
+  width_mm = sheet_width * 10 / geometry.units_per_cm
+  height_mm = sheet_height * 10 / geometry.units_per_cm
+  file: Html = """
+    <svg xmlns='http://www.w3.org/2000/svg' width='{width_mm}mm' height='{height_mm}mm' viewBox='0 0 {sheet_width} {sheet_height}' font-family='Times New Roman, Liberation Serif, Times, serif' fill='none' stroke='{black}' stroke-linecap='round' stroke-linejoin='round'>
+    <title>{title}</title>
+    <rect width='{sheet_width}' height='{sheet_height}' fill='{paper}' stroke='none'/>
+    <rect x='26' y='26' width='{sheet_width - 52}' height='{sheet_height - 52}' stroke-width='2.4'/>
+    <rect x='32' y='32' width='{sheet_width - 64}' height='{sheet_height - 64}' stroke-width='0.6'/>
+    {parts}</svg>
+
+    """
+  file.xml()
+}
+
+expect wrap("one two three", 40.0, 10.0) == ["one two", "three"]
+expect label(point(0.0, 0.0), "Wash & Go", 10.0, :capitals).text().contains(">WASH &amp; GO<")
+expect sheet("A3", []).contains("width='420mm' height='297mm'")

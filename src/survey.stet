@@ -1,0 +1,36 @@
+// All that a seed decides. Both plates are drawn from one survey, so they can't disagree.
+import random
+import ./clues { Migration }
+import ./inventing
+import ./specimens { Specimen }
+
+pub data Survey { seed: Int, launderette: Text, migration: Migration, specimens: List<Specimen> }
+
+const launderettes: List<Text> = [
+  "the Wash & Wander",
+  "the Spin Inn",
+  "the Empress Washeteria",
+  "Sudbury’s Coin-Op",
+  "the Bubble & Squeak",
+  "the Lost Button",
+  "the Daily Rinse",
+  "the Mangle & Trumpet",
+  "the Snow White",
+  "Lather & Sons",
+  "the Clean Slate",
+  "the Merry Tumbler",
+]
+
+const streets: List<Text> = [
+  "Gasworks Lane", "Inkerman Road", "Fuller’s Row", "Station Approach", "Tenter Street",
+  "Balaclava Parade", "Cold Bath Road", "Nether Wringing", "Drapers’ Passage", "Canal Side",
+]
+
+pub fn of_seed(seed: Int) -> Survey {
+  var rng = random.new(seed)
+  name = launderettes[rng.below(launderettes.size)]
+  street = streets[rng.below(streets.size)]
+  migration = inventing.invent(edit rng)
+  collected = specimens.collect(edit rng, migration)
+  Survey { seed, launderette: "{name}, {street}", migration, specimens: collected }
+}
