@@ -1,9 +1,11 @@
 // Draws a specimen with its names and notes.
 import markup
 import ./clues
+import ./garments
 import ./geometry { point }
 import ./ink { label }
 import ./specimens { Specimen }
+import ./stipple
 
 pub const width = 336.0
 pub const height = 274.0
@@ -16,6 +18,10 @@ pub fn draw(specimen: Specimen) -> Html {
     label(point(0.0, 28.0), "{specimen.number}.", 25.0, :bold),
     label(point(28.0, 27.0), specimen.latin_name, 20.0, :italic),
     label(point(28.0, 46.0), "{specimen.owner}’s {specimen.garment.title}", 14.5),
+    ink.placed(point(4.0, 59.0), [garments.draw(specimen.garment, specimen.shade)]),
+    stipple.quadrat(point(186.0, 66.0), specimen.shade),
+    label(point(236.0, 83.0), "1 cm² of the cloth,", 13.0, :italic),
+    label(point(236.0, 98.0), "with its specks", 13.0, :italic),
     notes(specimen.load),
     ink.paragraph(point(0.0, 240.0), specimen.remark, width, remark_size, :italic),
   ]

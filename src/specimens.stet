@@ -15,8 +15,8 @@ pub table Garment | title: Str       | genus: Str      | ending: Str {
   handkerchief    | "handkerchief"   | "Sternutator"   | "us"
   apron           | "apron"          | "Praecinctus"   | "us"
   nightdress      | "nightdress"     | "Noctivesta"    | "a"
-  romper          | "baby's romper"  | "Infantulus"    | "us"
-  chefs_hat       | "chef's hat"     | "Coquipileus"   | "us"
+  romper          | "romper"         | "Infantulus"    | "us"
+  chefs_hat       | "chef’s hat"     | "Coquipileus"   | "us"
   jumper          | "cricket jumper" | "Cricketarius"  | "us"
   glove           | "glove"          | "Digitabulum"   | "um"
   bloomers        | "bloomers"       | "Ineffabilia"   | "a"

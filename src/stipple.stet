@@ -1,0 +1,74 @@
+// Shows a shade twice over: as a color, and as specks that can be counted on a gray printout.
+import markup
+import random
+import ./geometry { Point, point }
+import ./ink
+import ./shades { Shade }
+
+const side = geometry.units_per_cm
+const speck_radius = 1.05
+const margin = 2.0
+
+// Each shade takes its specks from the front of this list, so a paler one only ever loses specks.
+const scatter: List<Point> = scatter_evenly(Shade.shocking_rose.specks)
+
+// Each point is the one of many candidates that's farthest from those before it, so that the points
+// are evenly spread however many are taken.
+fn scatter_evenly(count: Size) -> List<Point> {
+  var rng = random.new(3), points = List.filled(1, point(12.0, 13.0))
+  span = F64(side) - 2.0 * margin
+  while points.size < count {
+    candidates =
+      List.filled_by(30, _ => point(margin + span * rng.float(), margin + span * rng.float()))
+    best = candidates.max_by(candidate => clearance(candidate, points)) else panic("no candidates")
+    points.push(best)
+  }
+
+  points
+}
+
+// The distance to the nearest of `points`, when the square is repeated as a tile.
+fn clearance(from: Point, points: [Point]) -> F64 {
+  var nearest = F64.infinity()
+  for other in points {
+    across = (from.x - other.x).abs()
+    down = (from.y - other.y).abs()
+    nearest = min(nearest, min(across, F64(side) - across).hypot(min(down, F64(side) - down)))
+  }
+
+  nearest
+}
+
+fn specks(shade: Shade) -> Html {
+  var dots = List<Html>()
+  for at in scatter[..shade.specks] {
+    dots.push("<circle cx='{at.x.round_to(1)}' cy='{at.y.round_to(1)}' r='{speck_radius}'/>")
+  }
+
+  "<g fill='{ink.black}' stroke='none'>{dots}</g>"
+}
+
+// A square centimetre of the shade, with its top left corner at `at`.
+pub fn quadrat(at: Point, shade: Shade) -> Html {
+  """
+    <g class='quadrat' transform='translate({at})'><rect width='{side}' height='{side}' fill='{shade.color()}' stroke-width='0.9'/>{specks(shade)}</g>
+
+    """
+}
+
+// Fills SVG path data with the shade. It defines a pattern, so a plate may dye in each shade once.
+pub fn dyed(path: Str, shade: Shade) -> Html {
+  """
+    <pattern id='specks{shade.specks}' width='{side}' height='{side}' patternUnits='userSpaceOnUse'>{specks(shade)}</pattern>
+    {ink.shape(path, shade.color(), 1.5)}<path d='{path}' fill='url(#specks{shade.specks})' stroke='none'/>
+
+    """
+}
+
+test "a quadrat has as many specks as its shade says" (shade: Shade) {
+  expect quadrat(point(0.0, 0.0), shade).text().count("<circle") == shade.specks
+}
+
+test "no two specks run together" {
+  for i, speck in scatter { expect clearance(speck, scatter[..i]) >= 3.0 * speck_radius }
+}
