@@ -1,4 +1,5 @@
 // Points and boxes on a plate. A unit is a quarter of a millimetre, and y runs down the page.
+import random { Rng }
 
 pub const units_per_cm = 40
 
@@ -10,10 +11,58 @@ pub fn Point.moved(self, right: F64, down: F64) -> Point { point(@x + right, @y 
 
 pub fn Point.distance(self, other: Point) -> F64 { (other.x - @x).hypot(other.y - @y) }
 
+// Returns the point that's this fraction of the way to `other`.
+pub fn Point.toward(self, other: Point, fraction: F64) -> Point {
+  @moved((other.x - @x) * fraction, (other.y - @y) * fraction)
+}
+
+// Steps at right angles to the way to `other`.
+pub fn Point.aside(self, other: Point, step: F64) -> Point {
+  scale = step / @distance(other)
+  @moved((@y - other.y) * scale, (other.x - @x) * scale)
+}
+
 // The form that SVG's paths and transforms take.
 pub Point is Shown {
   fn text(self) -> Text { "{@x.round_to(1)} {@y.round_to(1)}" }
 }
 
+pub data Area { center: Point, width: F64, height: F64 }
+
+pub fn Area.corners(self) -> List<Point> {
+  [(-0.5, -0.5), (0.5, -0.5), (0.5, 0.5), (-0.5, 0.5)].map(((across, down)) => {
+    @center.moved(across * @width, down * @height)
+  })
+}
+
+// This is 0 for a point inside the area.
+pub fn Area.distance(self, to: Point) -> F64 {
+  across = max((to.x - @center.x).abs() - @width / 2.0, 0.0)
+  across.hypot(max((to.y - @center.y).abs() - @height / 2.0, 0.0))
+}
+
+// A point is inside a polygon if a ray from it crosses an odd number of sides.
+pub fn Point.is_inside(self, polygon: [Point]) -> Bool {
+  var is_odd = false
+  for i, a in polygon {
+    b = polygon[(i + 1) % polygon.size]
+    if (a.y > @y) != (b.y > @y) and @x < a.toward(b, (@y - a.y) / (b.y - a.y)).x {
+      is_odd = not is_odd
+    }
+  }
+
+  is_odd
+}
+
+// Returns a number between `-limit` and `limit`.
+pub fn jitter(edit rng: Rng, limit: F64) -> F64 { limit * (2.0 * rng.float() - 1.0) }
+
 expect "{point(1.26, -3.0)}" == "1.3 -3"
 expect point(1.0, 1.0).distance(point(4.0, 5.0)) == 5.0
+expect point(0.0, 0.0).aside(point(9.0, 0.0), 2.0) == point(0.0, 2.0)
+
+test "an area holds its center, and not a point beside it" {
+  area = Area { center: point(0.0, 0.0), width: 4.0, height: 2.0 }
+  expect area.center.is_inside(area.corners()) and area.distance(area.center) == 0.0
+  expect not point(-3.0, 0.0).is_inside(area.corners()) and area.distance(point(5.0, 5.0)) == 5.0
+}
