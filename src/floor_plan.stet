@@ -1,0 +1,176 @@
+// Decides where everything stands in the launderette. It knows nothing of the sock, so the map
+// can't give it away. Points are measured from the room's top left corner.
+import random { Rng }
+import ./clues { Place }
+import ./geometry { Area, Point, jitter, point }
+import ./lattice { Cell, Lattice }
+
+// The hiding places. `finding` is what the naturalist says on discovering the sock there.
+pub table Cover  | title: Str                 | finding: Str {
+  soap_machine   | "Behind the soap machine"  | "It had lined the gap with lint, and smelt powerfully of Alpine Meadow."
+  change_machine | "Under the change machine" | "It was sitting on a clutch of three foreign coins, none of which hatched."
+  rubber_plant   | "In the rubber plant"      | "It had been passing for a flower, and had twice been watered."
+  bench          | "Beneath the long bench"   | "The author had been sitting above it for nine days, with binoculars."
+  lost_property  | "In the lost property"     | "Nobody had thought to look there. Nobody ever has."
+  mop_bucket     | "Behind the mop bucket"    | "It appeared to be courting the mop, without encouragement."
+  radiator       | "Down the radiator"        | "It was warm, stiff and entirely without remorse."
+  magazines      | "Among the old magazines"  | "It was marking a page on how to keep whites white."
+  cat            | "Under the sleeping cat"   | "The specimen was recovered at some cost to the author’s wrist."
+  umbrellas      | "In the umbrella stand"    | "It would otherwise have emerged at the next funeral."
+}
+
+const habitat_names: List<Text> = [
+  "Lint Marshes", "Bleach Flats", "Softener Fen", "Static Heath", "Button Shoals", "Starch Levels",
+  "Linoleum Moor", "Peg Meadows", "Tepid Slough", "Gusset Bottom", "Fluff Common", "Crease Mire",
+  "Damp Reach", "Hem Saltings",
+]
+
+const bank_names: List<Text> = ["Great Washer Bank", "Lesser Washer Bank"]
+
+// The ground around one basket or table. `place_area` and `cover_area` each hold a picture and its
+// caption. The cover's picture is on the left if `is_cover_left`, and the place's on the other
+// side.
+pub data Habitat {
+  name: Text,
+  outline: List<Point>,
+  name_area: Area,
+  place: Place,
+  place_area: Area,
+  cover: Cover,
+  cover_area: Area,
+  is_cover_left: Bool,
+}
+
+// A row of washers in a pool of their own making, and the stream that drains it to the door.
+pub data Bank { name: Text, center: Point, stream: List<Point> }
+
+// `washers` and `dryers` have the middle of each machine, in the order of their numbers.
+pub data FloorPlan {
+  habitats: List<Habitat>,
+  borders: List<List<Point>>,
+  banks: List<Bank>,
+  washers: List<Point>,
+  uplands: Area,
+  dryers: List<Point>,
+  door: Point,
+}
+
+pub fn FloorPlan.habitat_of(self, place: Place) -> read Habitat {
+  @habitats.first_where(habitat => habitat.place == place) else panic("every place has a habitat")
+}
+
+// The pictures stand this far from the middle of their areas.
+const picture_offset = 48.0
+
+pub fn Habitat.cover_at(self) -> Point {
+  @cover_area.center.moved(if @is_cover_left { -picture_offset } else { picture_offset }, 0.0)
+}
+
+pub fn Habitat.place_at(self) -> Point {
+  @place_area.center.moved(if @is_cover_left { 34.0 } else { -34.0 }, 0.0)
+}
+
+pub fn lay_out(edit rng: Rng) -> FloorPlan {
+  ground = Lattice(edit rng)
+  hills = upland_cells(edit rng)
+  lowland = lattice.all_cells().filter(cell => not hills.has(cell))
+
+  // The washers keep off the back wall, which leaves room there for the soap machine.
+  pools = rng.sample(lowland.filter(cell => cell.row > 0), bank_names.size)
+  wild = lowland.filter(cell => not pools.has(cell))
+  door = Cell { column: rng.between(1, lattice.columns - 1), row: lattice.rows }
+
+  var banks = List<Bank>()
+  for i, pool in pools {
+    stream = [pool.center()] + ground.trail(downstream(pool, door))
+    banks.push(Bank { name: bank_names[i], center: pool.center(), stream })
+  }
+
+  is_wide = hills[0].row == hills[1].row
+  FloorPlan {
+    habitats: settle(edit rng, ground, wild),
+    borders: ground.borders_of(wild),
+    washers: pools.flat_map(
+      pool => [-63.0, -21.0, 21.0, 63.0].map(x => pool.center().moved(x, -14.0))
+    ),
+    banks,
+    uplands: Area {
+      center: hills[0].center().toward(hills[1].center(), 0.5),
+      width: if is_wide { 396.0 } else { 188.0 },
+      height: if is_wide { 176.0 } else { 372.0 },
+    },
+    dryers: hills.flat_map(hill => {
+      [(-52.0, 2.0), (0.0, -20.0), (52.0, 2.0)].map(((x, y)) => hill.center().moved(x, y))
+    }),
+    door: ground.corner(door),
+  }
+}
+
+// The dryers take two cells, along the back wall or down from one of its ends.
+fn upland_cells(edit rng: Rng) -> List<Cell> {
+  first = Cell { column: rng.below(lattice.columns), row: 0 }
+  goes_down = first.column == lattice.columns - 1 or (first.column == 0 and rng.chance(0.5))
+  [first, if goes_down { first.moved(0, 1) } else { first.moved(1, 0) }]
+}
+
+// Returns the corners that water passes between a pool and the door, keeping away from the walls.
+fn downstream(pool: Cell, door: Cell) -> List<Cell> {
+  var at = Cell {
+    column: if pool.column < door.column { pool.column + 1 } else { pool.column },
+    row: pool.row,
+  }
+
+  var corners = List.filled(1, at)
+  while at != door {
+    at = if at.column != door.column {
+      at.moved((door.column - at.column).sign(), 0)
+    } else {
+      at.moved(0, 1)
+    }
+
+    corners.push(at)
+  }
+
+  corners
+}
+
+// Gives each cell a name, a basket or table, and a cover. The first cell is against the back wall.
+fn settle(edit rng: Rng, ground: Lattice, cells: [Cell]) -> List<Habitat> {
+  names = rng.sample(habitat_names, cells.size)
+  places = rng.sample(Place.all, cells.size)
+  var covers = rng.sample(Cover.all.filter(cover => cover != :soap_machine), cells.size - 1)
+  covers.insert(rng.below(cells.count(cell => cell.row == 0)), :soap_machine)
+
+  var habitats = List<Habitat>()
+  for i, cell in cells {
+    center = cell.center()
+
+    // Covers stand toward the nearest end wall, with the baskets and tables out on the floor.
+    is_cover_above = cell.row == 0 or (cell.row < lattice.rows - 1 and rng.chance(0.5))
+    up = if is_cover_above { -1.0 } else { 1.0 }
+    habitats.push(Habitat {
+      name: names[i],
+      outline: ground.outline(cell),
+      name_area: Area {
+        center: center.moved(jitter(edit rng, 8.0), -8.0 * up),
+        width: 140.0,
+        height: 16.0,
+      },
+      place: places[i],
+      place_area: Area {
+        center: center.moved(jitter(edit rng, 12.0), -48.0 * up),
+        width: 136.0,
+        height: 52.0,
+      },
+      cover: covers[i],
+      cover_area: Area {
+        center: center.moved(jitter(edit rng, 4.0), 42.0 * up),
+        width: 156.0,
+        height: 64.0,
+      },
+      is_cover_left: rng.chance(0.5),
+    })
+  }
+
+  habitats
+}
