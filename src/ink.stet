@@ -79,6 +79,26 @@ pub fn shape(path: Str, fill: Str, outline: F64 = 1.0) -> Html {
   "<path d='{path}' fill='{fill}' stroke-width='{outline}'/>\n"
 }
 
+// Returns path data for a smooth line that rounds off the corners between these points.
+pub fn curve(points: [Point]) -> Text {
+  var path = "M{points[0]}"
+  for i in 1..points.size - 1 {
+    path.add("Q{points[i]} {points[i].toward(points[i + 1], 0.5)}")
+  }
+
+  "{path}L{points[points.size - 1]}"
+}
+
+// The same for a closed loop.
+pub fn ring(points: [Point]) -> Text {
+  var path = "M{points[points.size - 1].toward(points[0], 0.5)}"
+  for i, corner in points {
+    path.add("Q{corner} {corner.toward(points[(i + 1) % points.size], 0.5)}")
+  }
+
+  "{path}Z"
+}
+
 // Moves a drawing's origin to `at`.
 pub fn placed(at: Point, parts: [Html]) -> Html { "<g transform='translate({at})'>\n{parts}</g>\n" }
 
@@ -100,4 +120,5 @@ pub fn sheet(title: Str, parts: [Html]) -> Text {
 
 expect wrap("one two three", 40.0, 10.0) == ["one two", "three"]
 expect label(point(0.0, 0.0), "Wash & Go", 10.0, :capitals).text().contains(">WASH &amp; GO<")
+expect curve([point(0.0, 0.0), point(4.0, 0.0), point(4.0, 4.0)]) == "M0 0Q4 0 4 2L4 4"
 expect sheet("A3", []).contains("width='420mm' height='297mm'")

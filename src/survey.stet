@@ -1,10 +1,17 @@
 // All that a seed decides. Both plates are drawn from one survey, so they can't disagree.
 import random
 import ./clues { Migration }
+import ./floor_plan { FloorPlan }
 import ./inventing
 import ./specimens { Specimen }
 
-pub data Survey { seed: Int, launderette: Text, migration: Migration, specimens: List<Specimen> }
+pub data Survey {
+  seed: Int,
+  launderette: Text,
+  migration: Migration,
+  specimens: List<Specimen>,
+  plan: FloorPlan,
+}
 
 const launderettes: List<Text> = [
   "the Wash & Wander",
@@ -32,5 +39,6 @@ pub fn of_seed(seed: Int) -> Survey {
   street = streets[rng.below(streets.size)]
   migration = inventing.invent(edit rng)
   collected = specimens.collect(edit rng, migration)
-  Survey { seed, launderette: "{name}, {street}", migration, specimens: collected }
+  plan = floor_plan.lay_out(edit rng)
+  Survey { seed, launderette: "{name}, {street}", migration, specimens: collected, plan }
 }
