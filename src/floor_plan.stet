@@ -6,17 +6,17 @@ import ./geometry { Area, Point, jitter, point }
 import ./lattice { Cell, Lattice }
 
 // The hiding places. `finding` is what the naturalist says on discovering the sock there.
-pub table Cover  | title: Str                 | finding: Str {
-  soap_machine   | "Behind the soap machine"  | "It had lined the gap with lint, and smelt powerfully of Alpine Meadow."
-  change_machine | "Under the change machine" | "It was sitting on a clutch of three foreign coins, none of which hatched."
-  rubber_plant   | "In the rubber plant"      | "It had been passing for a flower, and had twice been watered."
-  bench          | "Beneath the long bench"   | "The author had been sitting above it for nine days, with binoculars."
-  lost_property  | "In the lost property"     | "Nobody had thought to look there. Nobody ever has."
-  mop_bucket     | "Behind the mop bucket"    | "It appeared to be courting the mop, without encouragement."
-  radiator       | "Down the radiator"        | "It was warm, stiff and entirely without remorse."
-  magazines      | "Among the old magazines"  | "It was marking a page on how to keep whites white."
-  cat            | "Under the sleeping cat"   | "The specimen was recovered at some cost to the author’s wrist."
-  umbrellas      | "In the umbrella stand"    | "It would otherwise have emerged at the next funeral."
+pub table Cover  | title: Str                | finding: Str {
+  soap_machine   | "Behind the soap machine" | "It had lined the gap with lint, and smelt powerfully of Alpine Meadow."
+  change_machine | "Under the coin machine"  | "It was sitting on a clutch of three foreign coins, none of which hatched."
+  rubber_plant   | "In the rubber plant"     | "It had been passing for a flower, and had twice been watered."
+  bench          | "Beneath the long bench"  | "The author had been sitting above it for nine days, with binoculars."
+  lost_property  | "In the lost property"    | "Nobody had thought to look there. Nobody ever has."
+  mop_bucket     | "Behind the mop bucket"   | "It appeared to be courting the mop, without encouragement."
+  radiator       | "Down the radiator"       | "It was warm, stiff and entirely without remorse."
+  magazines      | "Among the old magazines" | "It was marking a page on how to keep whites white."
+  cat            | "Under the sleeping cat"  | "The specimen was recovered at some cost to the author’s wrist."
+  umbrellas      | "In the umbrella stand"   | "It would otherwise have emerged at the next funeral."
 }
 
 const habitat_names: List<Text> = [

@@ -3,9 +3,9 @@ import markup
 import ./cards
 import ./geometry { point }
 import ./ink { label }
+import ./map
 import ./specimens { Specimen }
 import ./survey { Survey }
-import ./terrain
 
 const middle = 840.0
 
@@ -14,7 +14,7 @@ pub fn draw(survey: Survey) -> Text {
   ink.sheet("Range of the Red Sock, survey {survey.seed}, plate I", [
     heading(survey.seed, survey.launderette),
     specimen_columns(survey.specimens),
-    ink.placed(point(420.0, 168.0), [terrain.draw(survey.plan, survey.seed)]),
+    ink.placed(point(420.0, 168.0), [map.draw(survey.plan, survey.seed)]),
   ])
 }
 

@@ -1,0 +1,100 @@
+// Draws the map of the launderette, with its origin at the room's top left corner.
+import markup
+import random
+import ./floor_plan { FloorPlan, Habitat }
+import ./furniture
+import ./geometry { point }
+import ./ink { label, placed }
+import ./lattice { room_height, room_width }
+import ./terrain
+
+const caption_size = 14.0
+const caption_width = 94.0
+
+pub fn draw(plan: FloorPlan, seed: Int) -> Html {
+  Html.join([
+    terrain.draw(plan, seed),
+    machines(plan),
+    Html.join(plan.habitats.map(habitat => furnishings(habitat))),
+    marginalia(plan),
+  ])
+}
+
+fn machines(plan: FloorPlan) -> Html {
+  var parts = List<Html>()
+  for i, at in plan.washers { parts.push(placed(at, [furniture.washer(i + 1, "#e3eff0")])) }
+  for bank in plan.banks {
+    parts.push(label(bank.center.moved(0.0, 32.0), bank.name, 15.0, :italic, :middle))
+  }
+
+  parts.push(placed(plan.banks[0].center.moved(-14.0, -60.0), [furniture.duck()]))
+  for i, at in plan.dryers { parts.push(placed(at, [furniture.dryer(i + 1)])) }
+  is_wide = plan.uplands.width > plan.uplands.height
+  title_at = plan.uplands.center.moved(0.0, if is_wide { 52.0 } else { -6.0 })
+  parts.push(ink.shape("M{title_at.moved(-74.0, -15.0)}h148l-5 10l5 10h-148l5-10z", ink.paper, 0.7))
+  parts.push(label(title_at, "Dryer Uplands", 13.5, :capitals, :middle))
+  Html.join(parts)
+}
+
+fn furnishings(habitat: Habitat) -> Html {
+  (place_at, cover_at) = (habitat.place_at(), habitat.cover_at())
+  picture = if habitat.place.is_basket { furniture.basket() } else { furniture.folding_table() }
+
+  // Each caption is on the inner side of its picture.
+  inward = if habitat.is_cover_left { 1.0 } else { -1.0 }
+  (cover_anchor, place_anchor) = if habitat.is_cover_left {
+    (ink.Anchor.start, ink.Anchor.end)
+  } else {
+    (ink.Anchor.end, ink.Anchor.start)
+  }
+
+  caption = ink.paragraph(
+    cover_at.moved(34.0 * inward, 0.0),
+    habitat.cover.title,
+    caption_width,
+    caption_size,
+    :italic,
+    cover_anchor,
+  )
+
+  Html.join([
+    label(habitat.name_area.center.moved(0.0, 4.5), habitat.name, 12.5, :capitals, :middle),
+    placed(cover_at, [furniture.cover(habitat.cover)]),
+    "<g class='cover'>{caption}</g>\n",
+    placed(place_at, [picture]),
+    label(place_at.moved(-35.0 * inward, 9.0), habitat.place.title(), 17.0, :bold, place_anchor),
+  ])
+}
+
+// The strip below the front wall has a scale, a north point and the name of the doorway.
+fn marginalia(plan: FloorPlan) -> Html {
+  y = room_height + 29.0
+  Html.join([
+    ink.shape("M0 {y - 6.0}h80v5h-80z", ink.paper, 0.7),
+    ink.shape("M0 {y - 6.0}h20v5h-20zm40 0h20v5h-20z", ink.black, 0.0),
+    label(point(86.0, y), "4 socks", 13.0, :italic),
+    label(
+      plan.door.moved(if plan.door.x < 500.0 { 108.0 } else { -108.0 }, 29.0),
+      "Mouth of the Rinse",
+      13.0,
+      :italic,
+      :middle,
+    ),
+    ink.shape("M{room_width - 8.0} {y - 15.0}l6 20l-6-5l-6 5z", ink.black, 0.5),
+    label(point(room_width - 20.0, y), "North, roughly", 13.0, :italic, :end),
+  ])
+}
+
+test "the map names every basket, table and habitat" (seed: Int) {
+  var rng = random.new(seed)
+  plan = floor_plan.lay_out(edit rng)
+  drawn = Html.join(plan.habitats.map(habitat => furnishings(habitat))).into_text()
+  for habitat in plan.habitats {
+    expect drawn.count(">{habitat.place.title()}<") == 1
+    expect drawn.count(">{habitat.name.upper_ascii()}<") == 1
+  }
+}
+
+test "every cover's caption fits on two lines" {
+  expect ink.wrap(each(floor_plan.Cover.all).title, caption_width, caption_size).size <= 2
+}
