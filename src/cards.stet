@@ -46,3 +46,9 @@ fn notes(load: clues.Load) -> Html {
 
   Html.join(parts)
 }
+
+test "every remark fits on the two lines at the foot of a card" {
+  for remark in specimens.remarks_on(each(specimens.Garment.all)) {
+    expect ink.wrap(remark, width, remark_size).size <= 2
+  }
+}

@@ -3,6 +3,7 @@ import markup
 import ./cards
 import ./geometry { point }
 import ./ink { label }
+import ./key
 import ./map
 import ./specimens { Specimen }
 import ./survey { Survey }
@@ -15,6 +16,7 @@ pub fn draw(survey: Survey) -> Text {
     heading(survey.seed, survey.launderette),
     specimen_columns(survey.specimens),
     ink.placed(point(420.0, 168.0), [map.draw(survey.plan, survey.seed)]),
+    ink.placed(point(410.0, 815.0), [key.draw()]),
   ])
 }
 
@@ -42,4 +44,11 @@ fn specimen_columns(specimens: [Specimen]) -> Html {
   }
 
   Html.join(parts)
+}
+
+test "the plate shows nothing of the migration but what the specimens say" {
+  honest = survey.of_seed(each(0..4))
+  other = survey.of_seed(4).migration
+  expect other.crossings != honest.migration.crossings
+  expect draw(Survey { ..honest, migration: other }) == draw(honest)
 }

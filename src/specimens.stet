@@ -22,7 +22,7 @@ pub table Garment | title: Str       | genus: Str      | ending: Str {
   bloomers        | "bloomers"       | "Ineffabilia"   | "a"
 }
 
-fn remarks_on(garment: Garment) -> List<Text> {
+pub fn remarks_on(garment: Garment) -> List<Text> {
   match garment {
     :shirt => [
       "Was to have attended an interview on Monday. Will now be remembered there.",
