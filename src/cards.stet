@@ -17,7 +17,7 @@ pub fn draw(specimen: Specimen) -> Html {
   parts = [
     label(point(0.0, 28.0), "{specimen.number}.", 25.0, :bold),
     label(point(28.0, 27.0), specimen.latin_name, 20.0, :italic),
-    label(point(28.0, 46.0), "{specimen.owner}’s {specimen.garment.title}", 14.5),
+    label(point(28.0, 46.0), specimen.common_name(), 14.5),
     ink.placed(point(4.0, 59.0), [garments.draw(specimen.garment, specimen.shade)]),
     stipple.quadrat(point(186.0, 66.0), specimen.shade),
     label(point(236.0, 83.0), "1 cm² of the cloth,", 13.0, :italic),

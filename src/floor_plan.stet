@@ -59,6 +59,23 @@ pub fn FloorPlan.habitat_of(self, place: Place) -> read Habitat {
   @habitats.first_where(habitat => habitat.place == place) else panic("every place has a habitat")
 }
 
+// Everything on the map that a line shouldn't be drawn across.
+pub fn FloorPlan.landmarks(self) -> List<Area> {
+  @habitats.flat_map(habitat => [habitat.name_area, habitat.place_area, habitat.cover_area])
+    + (@washers + @dryers).map(center => Area { center, width: 44.0, height: 58.0 })
+    + @banks.map(bank => bank.name_area())
+    + [@uplands_name_area()]
+}
+
+pub fn Bank.name_area(self) -> Area {
+  Area { center: @center.moved(0.0, 27.0), width: 124.0, height: 16.0 }
+}
+
+pub fn FloorPlan.uplands_name_area(self) -> Area {
+  down = if @uplands.width > @uplands.height { 47.0 } else { -11.0 }
+  Area { center: @uplands.center.moved(0.0, down), width: 148.0, height: 20.0 }
+}
+
 // The pictures stand this far from the middle of their areas.
 const picture_offset = 48.0
 

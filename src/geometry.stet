@@ -54,6 +54,16 @@ pub fn Point.is_inside(self, polygon: [Point]) -> Bool {
   is_odd
 }
 
+// Returns points along the cubic Bézier curve with these control points, including both ends.
+pub fn bezier(controls: [Point; 4], steps: Size) -> List<Point> {
+  [start, near, far, end] = controls
+  List.filled_by(steps + 1, step => {
+    t = F64(step) / F64(steps)
+    (a, b, c) = (start.toward(near, t), near.toward(far, t), far.toward(end, t))
+    a.toward(b, t).toward(b.toward(c, t), t)
+  })
+}
+
 // Returns a number between `-limit` and `limit`.
 pub fn jitter(edit rng: Rng, limit: F64) -> F64 { limit * (2.0 * rng.float() - 1.0) }
 

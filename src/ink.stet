@@ -4,6 +4,7 @@ import unicode/wrapping
 import ./geometry { Point, point }
 
 pub const black = "#2b2420"
+pub const red = "#b5121b"
 pub const paper = "#faf5e8"
 
 // A3, landscape.

@@ -14,6 +14,15 @@ test "a seed always prints the same plate, and another seed a different one" wit
   })
 }
 
+test "--answer prints the second plate, and only that has the route" with scenarios {
+  with_tool(() => {
+    answer = run_command("7 --answer")
+    expect answer.exit_code == 0 and answer.stdout.contains("PLATE II · SURVEY NO. 7<")
+    expect answer.stdout.count("class='leg'") == 9 and run_command("7 --answer") == answer
+    expect not run_command("7").stdout.contains("class='leg'")
+  })
+}
+
 test "--out saves what would have been printed" with scenarios {
   with_tool(() => {
     expect run_command("7 --out plate.svg") == CommandResult {}

@@ -24,13 +24,12 @@ fn machines(plan: FloorPlan) -> Html {
   var parts = List<Html>()
   for i, at in plan.washers { parts.push(placed(at, [furniture.washer(i + 1, "#e3eff0")])) }
   for bank in plan.banks {
-    parts.push(label(bank.center.moved(0.0, 32.0), bank.name, 15.0, :italic, :middle))
+    parts.push(label(bank.name_area().center.moved(0.0, 5.0), bank.name, 15.0, :italic, :middle))
   }
 
   parts.push(placed(plan.banks[0].center.moved(-14.0, -60.0), [furniture.duck()]))
   for i, at in plan.dryers { parts.push(placed(at, [furniture.dryer(i + 1)])) }
-  is_wide = plan.uplands.width > plan.uplands.height
-  title_at = plan.uplands.center.moved(0.0, if is_wide { 52.0 } else { -6.0 })
+  title_at = plan.uplands_name_area().center.moved(0.0, 5.0)
   parts.push(ink.shape("M{title_at.moved(-74.0, -15.0)}h148l-5 10l5 10h-148l5-10z", ink.paper, 0.7))
   parts.push(label(title_at, "Dryer Uplands", 13.5, :capitals, :middle))
   Html.join(parts)

@@ -121,6 +121,8 @@ pub data Specimen {
   load: Load,
 }
 
+pub fn Specimen.common_name(self) -> Text { "{@owner}’s {@garment.title}" }
+
 // Returns a specimen from each load, in the order of their numbers, which is a random one.
 pub fn collect(edit rng: Rng, migration: Migration) -> List<Specimen> {
   count = migration.loads.size

@@ -1,0 +1,74 @@
+// Plate II, the answer.
+import markup
+import ./clues { Migration }
+import ./geometry { point }
+import ./ink { label }
+import ./map
+import ./route
+import ./specimens { Specimen }
+import ./survey { Survey }
+
+const middle = 490.0
+
+pub fn draw(survey: Survey) -> Text {
+  Survey { seed, migration, plan, .. } = survey
+  washed = survey.specimens.sorted_by(specimen => Int(specimen.shade))
+  roost = plan.habitat_of(migration.roost)
+  ink.sheet("Range of the Red Sock, survey {seed}, plate II", [
+    label(point(middle, 64.0), "Plate II · Survey No. {seed}", 13.0, :capitals, :middle),
+    label(point(middle, 110.0), roost.cover.title, 36.0, :capitals, :middle),
+    label(
+      point(middle, 139.0),
+      "The sock never changed loads at {roost.place.title()}, and so it settled in {roost.name}.",
+      20.0,
+      :italic,
+      :middle,
+    ),
+    ink.placed(point(70.0, 168.0), [map.draw(plan, seed), route.draw(plan, migration, washed)]),
+    ink.placed(point(60.0, 815.0), [itinerary(migration, washed)]),
+  ])
+}
+
+// A table with a row for each wash.
+fn itinerary(migration: Migration, washed: [Specimen]) -> Html {
+  columns = [46.0, 170.0, 452.0, 556.0, 650.0]
+  var parts = List.filled(1, ink.stroke("M0 0h860M0 3h860M0 35h860", 0.5))
+  for i, title in ["Shade", "Travelling with", "Washed", "Dried", "And then"] {
+    parts.push(label(point(columns[i], 24.0), title, 12.5, :capitals))
+  }
+
+  for wash, specimen in washed {
+    y = 62.0 + 32.0 * F64(wash)
+    next = if migration.crossings.get(wash) is some(place) {
+      "changed loads at {place.title()}"
+    } else {
+      "slipped out, and went to roost"
+    }
+
+    cells = [
+      Text(specimen.shade.title),
+      specimen.common_name(),
+      "Washer {specimen.load.washer}",
+      "Dryer {specimen.load.dryer}",
+      next,
+    ]
+    parts.push(route.badge(point(20.0, y - 5.5), specimen))
+    for i, cell in cells {
+      parts.push(label(point(columns[i], y), cell, 16.0, if i == 0 { :italic } else { :roman }))
+    }
+  }
+
+  legend = "Each arrow on the map is a ride in the load whose number it bears. The dotted one was made on foot."
+  parts.push(label(point(430.0, 318.0), legend, 14.5, :italic, :middle))
+  "<g class='itinerary'>\n{parts}</g>\n"
+}
+
+test "the plate names the roost, and lists the crossings in order" {
+  surveyed = survey.of_seed(each(0..5))
+  plate = draw(surveyed)
+  roost = surveyed.plan.habitat_of(surveyed.migration.roost)
+  expect plate.contains(">{roost.cover.title.upper_ascii()}<")
+
+  listed = plate.split_text(">changed loads at ").map(rest => Text(rest.cut('<').0))
+  expect listed[1..] == surveyed.migration.crossings.map(place => place.title())
+}

@@ -1,0 +1,160 @@
+// Draws the sock's route over the map, as a careful reader would have pencilled it.
+import markup
+import ./clues { Migration }
+import ./floor_plan { FloorPlan }
+import ./furniture
+import ./geometry { Area, Point, point }
+import ./ink
+import ./lattice { room_height, room_width }
+import ./specimens { Specimen }
+import ./survey
+
+const badge_radius = 12.0
+const steps_per_leg = 64
+
+// In degrees, from the straight way between two stops.
+const headings: List<F64> = [-90.0, -70.0, -50.0, -30.0, -10.0, 10.0, 30.0, 50.0, 70.0, 90.0]
+
+// The first washer, each crossing, the last dryer and the roost.
+fn stops(plan: FloorPlan, migration: Migration) -> List<Point> {
+  loads = migration.loads
+  [plan.washers[loads[0].washer - 1]]
+    + migration.crossings.map(place => plan.habitat_of(place).place_at())
+    + [plan.dryers[loads[loads.size - 1].dryer - 1], plan.habitat_of(migration.roost).cover_at()]
+}
+
+// `washed` has the specimens in the order of their washes.
+pub fn draw(plan: FloorPlan, migration: Migration, washed: [Specimen]) -> Html {
+  var under = List<Html>(), over = List<Html>()
+  for specimen in washed {
+    washer = specimen.load.washer
+    under.push(ink.placed(plan.washers[washer - 1], [
+      furniture.washer(washer, specimen.shade.color()),
+    ]))
+  }
+
+  points = stops(plan, migration)
+  var obstacles = plan.landmarks()
+  legs = find_legs(points, obstacles)
+  for i, leg in legs {
+    // There's one more leg than there are loads, since the sock makes the last on its own.
+    specimen = washed.get(i)
+    under.push(arrow(leg, is_dotted: specimen is none))
+    if specimen is some(carrier) {
+      at = clearest_spot(leg, obstacles, (legs[..i] + legs[i + 1..]).flat_map(other => other))
+      obstacles.push(Area { center: at, width: 2.0 * badge_radius, height: 2.0 * badge_radius })
+      over.push(badge(at, carrier))
+    }
+  }
+
+  for machine in [points[0], points[points.size - 2]] {
+    under.push(frame(Area { center: machine.moved(0.0, -1.0), width: 46.0, height: 64.0 }, 1.6))
+  }
+
+  cover = plan.habitat_of(migration.roost).cover_area
+  roost = frame(Area { ..cover, width: cover.width + 16.0, height: cover.height + 4.0 }, 3.0)
+  under.push("<g class='roost'>{roost}</g>\n")
+  Html.join(under + over)
+}
+
+fn frame(area: Area, thickness: F64) -> Html {
+  corner = area.corners()[0]
+  """
+    <rect x='{corner.x.round_to(1)}' y='{corner.y.round_to(1)}' width='{area.width}' height='{area.height}' rx='9' stroke='{ink.red}' stroke-width='{thickness}'/>
+    """
+}
+
+// A specimen's number on a disc of its shade.
+pub fn badge(at: Point, specimen: Specimen) -> Html {
+  disc: Html = "<circle r='{badge_radius}' fill='{specimen.shade.color()}' stroke-width='1.2'/>"
+  ink.placed(at, [disc, ink.label(point(0.0, 5.5), "{specimen.number}", 16.0, :bold, :middle)])
+}
+
+// Joins each stop to the next by whichever curve hides least of the map and of the legs before it.
+fn find_legs(points: [Point], obstacles: [Area]) -> List<List<Point>> {
+  var legs = List<List<Point>>()
+  for i in 1..points.size {
+    drawn = legs.flat_map(leg => leg)
+    curves = curves_between(points[i - 1], points[i])
+    legs.push(curves.min_by(curve => nuisance(curve, obstacles, drawn)) else panic("no curves"))
+  }
+
+  legs
+}
+
+// Returns a curve for each way of heading out from one stop and in to the other.
+fn curves_between(from: Point, to: Point) -> List<List<Point>> {
+  headings.flat_map(out => headings.map(back => {
+    curve = geometry.bezier([from, pull(from, to, out), pull(to, from, back), to], steps_per_leg)
+
+    // It stops short of the picture at each end.
+    curve.filter(step => step.distance(from) > 24.0 and step.distance(to) > 28.0)
+  }))
+}
+
+// Returns the control point that makes a curve leave `from` on this heading.
+fn pull(from: Point, to: Point, heading: F64) -> Point {
+  reach = 50.0 + 0.3 * from.distance(to)
+  angle = (to.y - from.y).atan2(to.x - from.x) + heading.to_radians()
+  from.moved(reach * angle.cos(), reach * angle.sin())
+}
+
+// The curve's length, with the parts that are in the way counted many times over.
+fn nuisance(curve: [Point], obstacles: [Area], drawn: [Point]) -> F64 {
+  floor = Area {
+    center: point(room_width / 2.0, room_height / 2.0),
+    width: room_width - 16.0,
+    height: room_height - 16.0,
+  }
+
+  var total = 0.0
+  for i in 1..curve.size {
+    step = curve[i]
+    var weight = 1.0
+    if floor.distance(step) > 0.0 { weight += 100.0 }
+    if obstacles.any(area => area.distance(step) == 0.0) { weight += 12.0 }
+    if drawn.any(other => (other.x - step.x).abs() + (other.y - step.y).abs() < 16.0) {
+      weight += 5.0
+    }
+
+    total += weight * step.distance(curve[i - 1])
+  }
+
+  total
+}
+
+// Returns the spot along the middle of a leg that's farthest from everything else.
+fn clearest_spot(leg: [Point], obstacles: [Area], other_legs: [Point]) -> Point {
+  middle = leg[leg.size / 5..leg.size - leg.size / 4]
+  clearest = middle.max_by(step => {
+    gaps =
+      obstacles.map(area => area.distance(step)) + other_legs.map(other => other.distance(step))
+    gaps.min_by(gap => gap) else panic("the map is empty")
+  })
+
+  clearest else panic("the leg is empty")
+}
+
+fn arrow(leg: [Point], is_dotted: Bool) -> Html {
+  (before, tip) = (leg[leg.size - 3], leg[leg.size - 1])
+  neck = tip.toward(before, 13.0 / tip.distance(before))
+  head = "M{tip}L{neck.aside(tip, 5.5)}L{neck.aside(tip, -5.5)}Z"
+  thickness = if is_dotted { 4.0 } else { 2.4 }
+  dashes: Literal = if is_dotted { "0.1 7" } else { "none" }
+  """
+    <path class='leg' d='{ink.curve(leg)}' stroke='{ink.red}' stroke-width='{thickness}' stroke-dasharray='{dashes}'/>
+    <path d='{head}' fill='{ink.red}' stroke='{ink.red}'/>
+
+    """
+}
+
+test "the route stays indoors, and each leg runs from its stop to the next" {
+  surveyed = survey.of_seed(each(0..30))
+  points = stops(surveyed.plan, surveyed.migration)
+  legs = find_legs(points, surveyed.plan.landmarks())
+  expect legs.size == 9
+  for i, leg in legs {
+    expect leg[0].distance(points[i]) < 50.0 and leg[leg.size - 1].distance(points[i + 1]) < 55.0
+    expect leg.all(step => 0.0 < step.x < room_width and 0.0 < step.y < room_height)
+  }
+}
