@@ -1,10 +1,12 @@
 // Plate II, the answer.
 import markup
 import ./clues { Migration }
+import ./floor_plan { Cover }
 import ./geometry { point }
 import ./ink { label }
 import ./map
 import ./route
+import ./sock
 import ./specimens { Specimen }
 import ./survey { Survey }
 
@@ -26,6 +28,41 @@ pub fn draw(survey: Survey) -> Text {
     ),
     ink.placed(point(70.0, 168.0), [map.draw(plan, seed), route.draw(plan, migration, washed)]),
     ink.placed(point(60.0, 815.0), [itinerary(migration, washed)]),
+    portrait(survey.variety, roost.cover),
+  ])
+}
+
+// The sock itself, with its description in the space above its foot and a ruler below.
+fn portrait(variety: sock.Variety, cover: Cover) -> Html {
+  description = "Adult, somewhat shrunk; {sock.foot_length().to_fixed(0)} mm from heel to toe. "
+    + "Known by {variety.mark}. Solitary, though it cannot always have been. Feeds on warm water "
+    + "and other people’s afternoons. Voice, none; that of the customers carries well."
+  Html.join([
+    label(point(1290.0, 92.0), "Soccus ruber {variety.epithet}", 34.0, :italic, :middle),
+    label(point(1290.0, 121.0), "The Red Sock, life size", 14.0, :capitals, :middle),
+    ink.paragraph(point(970.0, 200.0), description, 270.0, 18.0),
+    ink.placed(point(950.0, 160.0), [sock.draw(variety)]),
+    ink.placed(point(1090.0, 1040.0), [ruler()]),
+    label(point(1290.0, 1108.0), "Taken alive {cover.title.lower_ascii()}.", 18.0, :roman, :middle),
+    label(point(1290.0, 1133.0), cover.finding, 18.0, :italic, :middle),
+  ])
+}
+
+// Ten centimetres, so that a reader can check the printout.
+fn ruler() -> Html {
+  cm = geometry.units_per_cm
+  var filled = ""
+  for mark in 0..10 by 2 { filled.add("M{mark * cm} 0h{cm}v7h-{cm}z") }
+  Html.join([
+    "<rect class='ruler' width='{10 * cm}' height='7' stroke-width='0.8'/>\n",
+    ink.shape(filled, ink.black, 0.0),
+    label(
+      point(F64(5 * cm), 26.0),
+      "10 cm, when printed on A3 at full size",
+      14.0,
+      :italic,
+      :middle,
+    ),
   ])
 }
 

@@ -80,6 +80,9 @@ pub fn shape(path: Str, fill: Str, outline: F64 = 1.0) -> Html {
   "<path d='{path}' fill='{fill}' stroke-width='{outline}'/>\n"
 }
 
+// Returns path data for a closed shape with straight sides.
+pub fn polygon(points: [Point]) -> Text { "M{points.map(corner => "{corner}").join("L")}Z" }
+
 // Returns path data for a smooth line that rounds off the corners between these points.
 pub fn curve(points: [Point]) -> Text {
   var path = "M{points[0]}"

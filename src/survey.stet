@@ -3,6 +3,7 @@ import random
 import ./clues { Migration }
 import ./floor_plan { FloorPlan }
 import ./inventing
+import ./sock
 import ./specimens { Specimen }
 
 pub data Survey {
@@ -11,6 +12,7 @@ pub data Survey {
   migration: Migration,
   specimens: List<Specimen>,
   plan: FloorPlan,
+  variety: sock.Variety,
 }
 
 const launderettes: List<Text> = [
@@ -40,5 +42,6 @@ pub fn of_seed(seed: Int) -> Survey {
   migration = inventing.invent(edit rng)
   collected = specimens.collect(edit rng, migration)
   plan = floor_plan.lay_out(edit rng)
-  Survey { seed, launderette: "{name}, {street}", migration, specimens: collected, plan }
+  variety = sock.Variety.all[rng.below(sock.Variety.all.size)]
+  Survey { seed, launderette: "{name}, {street}", migration, specimens: collected, plan, variety }
 }

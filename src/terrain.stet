@@ -24,8 +24,8 @@ pub fn draw(plan: FloorPlan, seed: Int) -> Html {
   var rng = random.stream(seed, 1)
   var parts = List.filled(1, ink.shape("M0 0H{room_width}V{room_height}H0Z", mud, 0.0))
   for i, habitat in plan.habitats {
-    outline = habitat.outline.map(step => "{step}").join("L")
-    parts.push("<path class='habitat' d='M{outline}Z' fill='{tints[i]}' stroke='none'/>\n")
+    outline = ink.polygon(habitat.outline)
+    parts.push("<path class='habitat' d='{outline}' fill='{tints[i]}' stroke='none'/>\n")
   }
 
   parts.push(vegetation(edit rng, plan))
