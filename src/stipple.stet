@@ -7,7 +7,6 @@ import ./shades { Shade }
 
 const side = geometry.units_per_cm
 const speck_radius = 1.05
-const margin = 2.0
 
 // Each shade takes its specks from the front of this list, so a paler one only ever loses specks.
 const scatter: List<Point> = scatter_evenly(Shade.shocking_rose.specks)
@@ -16,8 +15,10 @@ const scatter: List<Point> = scatter_evenly(Shade.shocking_rose.specks)
 // are evenly spread however many are taken.
 fn scatter_evenly(count: Size) -> List<Point> {
   var rng = random.new(3), points = List.filled(1, point(12.0, 13.0))
-  span = F64(side) - 2.0 * margin
   while points.size < count {
+    // The first few keep well clear of the frame, where a reader could miss one of only two.
+    margin = max(9.0 - 0.6 * F64(points.size), 2.0)
+    span = F64(side) - 2.0 * margin
     candidates =
       List.filled_by(30, _ => point(margin + span * rng.float(), margin + span * rng.float()))
     best = candidates.max_by(candidate => clearance(candidate, points)) else panic("no candidates")
