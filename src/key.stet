@@ -19,7 +19,7 @@ const steps: List<(Text, Text)> = [
   ),
   (
     "Trace the migration",
-    "Each load shared just one basket or table with the next palest, and there the sock crossed "
+    "Each load shared just one basket or table with the next one paler, and there the sock crossed "
       + "over. (It never crosses inside a machine.) Write the seven letters in the rings, and "
       + "join those places on the map with a pencil.",
   ),
