@@ -88,6 +88,8 @@ pub type Migration {
 
 // Solves the puzzle as a reader would. It's none unless the loads lead to exactly one hiding place.
 pub fn follow(loads: [Load]) -> Migration? {
+  claim if result is some(migration) { migration.loads == loads }
+
   if loads.size != wash_count { return none }
 
   var crossings = List<Place>()

@@ -45,3 +45,12 @@ pub fn of_seed(seed: Int) -> Survey {
   variety = sock.Variety.all[rng.below(sock.Variety.all.size)]
   Survey { seed, launderette: "{name}, {street}", migration, specimens: collected, plan, variety }
 }
+
+// This one was solved by hand. If it changes, plates that are already printed lose their answers.
+test "seed 1 keeps its puzzle from one release to the next" {
+  Survey { migration, specimens: collected, plan, .. } = of_seed(1)
+  washed = collected.sorted_by(specimen => Int(specimen.shade))
+  expect washed.map(specimen => specimen.number) == [7, 1, 6, 4, 3, 2, 5, 8]
+  expect migration.crossings.map(place => place.letter).join("") == "YBZDACX"
+  expect plan.habitat_of(migration.roost).cover == :lost_property
+}
