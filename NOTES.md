@@ -18,3 +18,12 @@
 5. Everything that a note names is on the map, where I can read it and tell its habitat.
 6. A seed always gives the same two plates, so I can print the answer later.
 7. The sock on the second plate is life size.
+
+## Other rules that a user would notice
+- Every pink is the sock's, and every load has a washer to itself. Dryers are shared, but the sock
+  never changes loads in one.
+- The soap machine is on every map, against the back wall. The other seven hiding places vary.
+- Plate II's arrows join the crossings, from the first washer to the last dryer. The machines in
+  between are in its table, and each washer's porthole shows the shade of its wash.
+- `--out` replaces a file that's already there, and doesn't make a missing folder.
+- The lettering is laid out for Times, or a face with its widths, which the viewer has to supply.
