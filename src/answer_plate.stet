@@ -14,7 +14,7 @@ const middle = 490.0
 
 pub fn draw(survey: Survey) -> Text {
   Survey { seed, migration, plan, .. } = survey
-  washed = survey.specimens.sorted_by(specimen => Int(specimen.shade))
+  washed = specimens.in_wash_order(survey.specimens)
   roost = plan.habitat_of(migration.roost)
   ink.sheet("Range of the Red Sock, survey {seed}, plate II", [
     label(point(middle, 64.0), "Plate II · Survey No. {seed}", 13.0, :capitals, :middle),

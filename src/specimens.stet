@@ -123,8 +123,21 @@ pub data Specimen {
 
 pub fn Specimen.common_name(self) -> Text { "{@owner}’s {@garment.title}" }
 
+spec fn has_each_shade_once(specimens: [Specimen]) -> Bool {
+  specimens.size == Shade.all.size and specimens.all_distinct(specimen => specimen.shade)
+}
+
+// There's one specimen of each shade, and it has the notes of the load from that shade's wash.
+pub spec fn are_from(specimens: [Specimen], migration: Migration) -> Bool {
+  has_each_shade_once(specimens)
+    and every specimen in specimens { specimen.load == migration.loads[Int(specimen.shade)] }
+}
+
 // Returns a specimen from each load, in the order of their numbers, which is a random one.
 pub fn collect(edit rng: Rng, migration: Migration) -> List<Specimen> {
+  claim are_from(result, migration)
+  claim every i, specimen in result { specimen.number == i + 1 }
+
   count = migration.loads.size
   var washes = List.filled_by(count, wash => wash)
   rng.shuffle(edit washes)
@@ -134,6 +147,13 @@ pub fn collect(edit rng: Rng, migration: Migration) -> List<Specimen> {
 
   var specimens = List<Specimen>()
   for i, wash in washes {
+    invariant specimens.size == i
+    invariant every j, specimen in specimens {
+      specimen.number == j + 1
+        and Int(specimen.shade) == washes[j]
+        and specimen.load == migration.loads[washes[j]]
+    }
+
     garment = garments[i]
     remarks = remarks_on(garment)
     specimens.push(Specimen {
@@ -148,4 +168,34 @@ pub fn collect(edit rng: Rng, migration: Migration) -> List<Specimen> {
   }
 
   specimens
+}
+
+// Returns the specimens from the first wash to the last.
+pub fn in_wash_order(specimens: [Specimen]) -> List<Specimen> {
+  claim is_permutation(result, specimens)
+  claim if has_each_shade_once(specimens) {
+    every wash, specimen in result { Int(specimen.shade) == wash }
+  }
+
+  washed = specimens.sorted_by(specimen => Int(specimen.shade))
+  prove if has_each_shade_once(specimens) {
+    every wash, specimen in washed { Int(specimen.shade) == wash }
+  } by {
+    permutation_distinct(washed, specimens, specimen => specimen.shade)
+    prove every wash, specimen in washed { Int(specimen.shade) == wash } by {
+      ranks_rise(washed, 0, wash)
+      ranks_rise(washed, wash, washed.size - 1)
+    }
+  }
+
+  washed
+}
+
+// If each shade is later than the one before, then they rise at least as fast as their positions.
+proof fn ranks_rise(washed: [Specimen], from: Int, to: Int) {
+  require 0 <= from <= to < washed.size
+  require every i in 1..washed.size { Int(washed[i - 1].shade) < Int(washed[i].shade) }
+  claim Int(washed[to].shade) - Int(washed[from].shade) >= to - from
+
+  if from < to { ranks_rise(washed, from, to - 1) }
 }
