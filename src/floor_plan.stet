@@ -45,17 +45,34 @@ pub data Habitat {
 pub data Bank { name: Text, center: Point, stream: List<Point> }
 
 // `washers` and `dryers` have the middle of each machine, in the order of their numbers.
-pub data FloorPlan {
-  habitats: List<Habitat>,
-  borders: List<List<Point>>,
-  banks: List<Bank>,
-  washers: List<Point>,
-  uplands: Area,
-  dryers: List<Point>,
-  door: Point,
+pub type FloorPlan {
+  pub readonly habitats: List<Habitat>,
+  pub readonly borders: List<List<Point>>,
+  pub readonly banks: List<Bank>,
+  pub readonly washers: List<Point>,
+  pub readonly uplands: Area,
+  pub readonly dryers: List<Point>,
+  pub readonly door: Point,
+}
+  claim is_settled(@habitats)
+  // Every machine that a note can name has a position.
+  claim @washers.size == clues.washer_count and @dryers.size == clues.dryer_count
+
+// Each basket and table has exactly one habitat, and no two habitats have the same hiding place.
+// One of the hiding places is the soap machine.
+spec fn is_settled(habitats: [Habitat]) -> Bool {
+  (every place: Place {
+    any habitat in habitats { habitat.place == place }
+  })
+    and habitats.all_distinct(habitat => habitat.place)
+    and habitats.all_distinct(habitat => habitat.cover)
+    and any habitat in habitats { habitat.cover == :soap_machine }
 }
 
 pub fn FloorPlan.habitat_of(self, place: Place) -> read Habitat {
+  claim never panics
+  claim result.place == place and any habitat in @habitats { identical(habitat, result) }
+
   @habitats.first_where(habitat => habitat.place == place) else panic("every place has a habitat")
 }
 
@@ -89,12 +106,7 @@ pub fn Habitat.place_at(self) -> Point {
 
 pub fn lay_out(edit rng: Rng) -> FloorPlan {
   ground = Lattice(edit rng)
-  hills = upland_cells(edit rng)
-  lowland = lattice.all_cells().filter(cell => not hills.has(cell))
-
-  // The washers keep off the back wall, which leaves room there for the soap machine.
-  pools = rng.sample(lowland.filter(cell => cell.row > 0), bank_names.size)
-  wild = lowland.filter(cell => not pools.has(cell))
+  Zones { hills, pools, wild } = divide(edit rng)
   door = Cell { column: rng.between(1, lattice.columns - 1), row: lattice.rows }
 
   var banks = List<Bank>()
@@ -123,8 +135,44 @@ pub fn lay_out(edit rng: Rng) -> FloorPlan {
   }
 }
 
+// The cells for the dryers, the washers and the habitats.
+data Zones { hills: List<Cell>, pools: List<Cell>, wild: List<Cell> }
+
+fn divide(edit rng: Rng) -> Zones {
+  claim result.hills.size == 2 and result.pools.size == 2 and result.wild.size == Place.all.size
+
+  hills = upland_cells(edit rng)
+  lowland = without(lattice.all_cells(), hills)
+
+  // The washers keep off the back wall, which leaves room there for the soap machine.
+  sites = lowland.filter(cell => cell.row > 0)
+
+  // The hills never reach the front row, so there's room for both pools.
+  spec front = [Cell { column: 0, row: 2 }, Cell { column: 1, row: 2 }]
+  prove lowland.has(front[0]) and lowland.has(front[1])
+  prove sites.has(front[0]) and sites.has(front[1])
+  pools = rng.sample(sites, bank_names.size)
+  wild = without(lowland, pools)
+  Zones { hills, pools, wild }
+}
+
+spec fn is_pair_of(pair: [Cell], cells: [Cell]) -> Bool {
+  pair.size == 2 and pair[0] != pair[1] and cells.has(pair[0]) and cells.has(pair[1])
+}
+
+fn without(cells: [Cell], pair: [Cell]) -> List<Cell> {
+  proved require cells.all_distinct(cell => cell) and is_pair_of(pair, cells)
+  claim result.size == cells.size - 2 and result.all_distinct(cell => cell)
+  claim every cell in cells { pair.has(cell) or result.has(cell) }
+
+  cells.filter(cell => not pair.has(cell))
+}
+
 // The dryers take two cells, along the back wall or down from one of its ends.
 fn upland_cells(edit rng: Rng) -> List<Cell> {
+  claim result.size == 2 and result[0] != result[1]
+  claim every cell in result { 0 <= cell.column < lattice.columns and 0 <= cell.row <= 1 }
+
   first = Cell { column: rng.below(lattice.columns), row: 0 }
   goes_down = first.column == lattice.columns - 1 or (first.column == 0 and rng.chance(0.5))
   [first, if goes_down { first.moved(0, 1) } else { first.moved(1, 0) }]
@@ -153,13 +201,20 @@ fn downstream(pool: Cell, door: Cell) -> List<Cell> {
 
 // Gives each cell a name, a basket or table, and a cover. The first cell is against the back wall.
 fn settle(edit rng: Rng, ground: Lattice, cells: [Cell]) -> List<Habitat> {
+  proved require cells.size == Place.all.size
+  claim is_settled(result)
+
   names = rng.sample(habitat_names, cells.size)
   places = rng.sample(Place.all, cells.size)
-  var covers = rng.sample(Cover.all.filter(cover => cover != :soap_machine), cells.size - 1)
-  covers.insert(rng.below(cells.count(cell => cell.row == 0)), :soap_machine)
+  covers = choose_covers(edit rng, cells)
 
   var habitats = List<Habitat>()
   for i, cell in cells {
+    invariant habitats.size == i
+    invariant every j, habitat in habitats {
+      habitat.place == places[j] and habitat.cover == covers[j]
+    }
+
     center = cell.center()
 
     // Covers stand toward the nearest end wall, with the baskets and tables out on the floor.
@@ -189,5 +244,18 @@ fn settle(edit rng: Rng, ground: Lattice, cells: [Cell]) -> List<Habitat> {
     })
   }
 
+  proof pigeonhole(habitats, habitat => habitat.place, Place.all)
   habitats
+}
+
+// Returns a different hiding place for each cell. Those against the back wall come first in
+// `cells`.
+fn choose_covers(edit rng: Rng, cells: [Cell]) -> List<Cover> {
+  proved require cells.size == Place.all.size
+  claim result.size == cells.size and result.all_distinct(cover => cover)
+  claim result.has(:soap_machine)
+
+  var covers = rng.sample(Cover.all.filter(cover => cover != :soap_machine), cells.size - 1)
+  covers.insert(rng.below(cells.count(cell => cell.row == 0)), :soap_machine)
+  covers
 }

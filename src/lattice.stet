@@ -20,6 +20,11 @@ pub fn Cell.moved(self, right: Int, down: Int) -> Cell {
 pub fn Cell.center(self) -> Point { grid_point(self).toward(grid_point(@moved(1, 1)), 0.5) }
 
 pub fn all_cells() -> List<Cell> {
+  claim result.size == columns * rows and result.all_distinct(cell => cell)
+  claim every cell: Cell {
+    result.has(cell) == (0 <= cell.column < columns and 0 <= cell.row < rows)
+  }
+
   List.filled_by(columns * rows, i => Cell { column: i % columns, row: i / columns })
 }
 
