@@ -15,7 +15,7 @@ const middle = 490.0
 pub fn draw(survey: Survey) -> Text {
   Survey { seed, migration, plan, .. } = survey
   washed = specimens.in_wash_order(survey.specimens)
-  roost = plan.habitat_of(migration.roost)
+  roost = survey.roost()
   ink.sheet("Range of the Red Sock, survey {seed}, plate II", [
     label(point(middle, 64.0), "Plate II · Survey No. {seed}", 13.0, :capitals, :middle),
     label(point(middle, 110.0), roost.cover.title, 36.0, :capitals, :middle),

@@ -40,13 +40,13 @@ pub fn Load.used(self, place: Place) -> Bool {
 }
 
 // What a reader sees: both specimens' notes name this place.
-spec fn both_name(a: Load, b: Load, place: Place) -> Bool {
+pub spec fn both_name(a: Load, b: Load, place: Place) -> Bool {
   (a.came_in == place or a.folded_at == place or a.left_in == place)
     and (b.came_in == place or b.folded_at == place or b.left_in == place)
 }
 
 // The loads share this place and no other. `earlier` was there after its wash, and `later` before.
-spec fn met_only_at(earlier: Load, later: Load, place: Place) -> Bool {
+pub spec fn met_only_at(earlier: Load, later: Load, place: Place) -> Bool {
   (earlier.folded_at == place or earlier.left_in == place)
     and (later.came_in == place or later.folded_at == place)
     and every other: Place {

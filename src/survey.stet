@@ -1,9 +1,10 @@
 // All that a seed decides. Both plates are drawn from one survey, so they can't disagree.
 import random
 import ./clues { Migration }
-import ./floor_plan { FloorPlan }
+import ./floor_plan { FloorPlan, Habitat }
 import ./inventing
 import ./sock
+import ./solving
 import ./specimens { Specimen }
 
 pub data Survey {
@@ -14,6 +15,9 @@ pub data Survey {
   plan: FloorPlan,
   variety: sock.Variety,
 }
+
+// The habitat whose hiding place the second plate shows.
+pub fn Survey.roost(self) -> read Habitat { @plan.habitat_of(@migration.roost) }
 
 const launderettes: List<Text> = [
   "the Wash & Wander",
@@ -36,11 +40,22 @@ const streets: List<Text> = [
 ]
 
 pub fn of_seed(seed: Int) -> Survey {
+  claim result.seed == seed and specimens.are_from(result.specimens, result.migration)
+  claim solving.show_the_crossings(result.specimens, result.migration.crossings)
+
+  // The reader is left with one habitat, and it's the only one with the answer's hiding place.
+  claim any habitat in result.plan.habitats { identical(habitat, result.roost()) }
+  claim every habitat in result.plan.habitats {
+    solving.is_struck_off(result.specimens, habitat.place)
+      == (habitat.cover != result.roost().cover)
+  }
+
   var rng = random.new(seed)
   name = launderettes[rng.below(launderettes.size)]
   street = streets[rng.below(streets.size)]
   migration = inventing.invent(edit rng)
   collected = specimens.collect(edit rng, migration)
+  proof solving.reader_follows(collected, migration)
   plan = floor_plan.lay_out(edit rng)
   variety = sock.Variety.all[rng.below(sock.Variety.all.size)]
   Survey { seed, launderette: "{name}, {street}", migration, specimens: collected, plan, variety }
