@@ -7,6 +7,8 @@ import ./clues { Load, Migration, Place, wash_count }
 const min_suspects = 3
 
 pub fn invent(edit rng: Rng) -> Migration {
+  claim result.loads.all_distinct(load => load.washer)
+
   // The roost is chosen once, outside the loop, so that each is equally likely.
   roost = Place.all[rng.below(Place.all.size)]
   var crossings = Place.all.filter(place => place != roost)
@@ -20,11 +22,15 @@ pub fn invent(edit rng: Rng) -> Migration {
 
 // Returns loads that pass the sock on at each of `crossings` in turn, or none at a dead end.
 fn propose_loads(edit rng: Rng, crossings: [Place]) -> List<Load>? {
+  claim if result is some(proposed) { proposed.all_distinct(load => load.washer) }
+
   var washers = List.filled_by(clues.washer_count, i => i + 1)
   rng.shuffle(edit washers)
 
   var loads = List<Load>()
   for wash in 0..wash_count {
+    invariant loads.size == wash and every i, load in loads { load.washer == washers[i] }
+
     dryer = rng.between(1, clues.dryer_count)
     fitting = possible_loads(washers[wash], dryer).filter(load => {
       gains_sock = wash == 0 or clues.crossing(loads[wash - 1], load) == crossings[wash - 1]
@@ -38,6 +44,8 @@ fn propose_loads(edit rng: Rng, crossings: [Place]) -> List<Load>? {
 }
 
 fn possible_loads(washer: clues.Washer, dryer: clues.Dryer) -> List<Load> {
+  claim every load in result { load.washer == washer }
+
   baskets = Place.all.filter(place => place.is_basket)
   var loads = List<Load>()
   for folded_at in Place.all.filter(place => not place.is_basket) {
