@@ -75,3 +75,10 @@ test "the instructions fit above the scale" {
 test "the scale has a square of each shade" {
   expect scale().text().count("fill='{each(Shade.all).color()}'") == 1
 }
+
+test "each square on the scale comes with its own name, from the first wash to the last" {
+  cells = scale().text().split_text("<g class='quadrat'").map(cell => Text(cell))
+  for i, shade in Shade.all {
+    expect cells[i].contains(">{shade.title}<") and cells[i + 1].contains("fill='{shade.color()}'")
+  }
+}

@@ -1,72 +1,86 @@
 #!/usr/bin/env python3
 """Solves plate I from what's printed on it, as a reader with a gray printout would, and checks
 plate II against that. It knows the plate's instructions, and none of the program's data."""
+import itertools
 import math
-import os
 import re
-import subprocess
-import xml.etree.ElementTree as ElementTree
+
+from plates import (MM, classed, contrast, corners, gray, is_inside, length, nearest, plate, points,
+                    position, tagged, words)
 
 SEEDS = [*range(150), -1, -2**63, 2**63 - 1]
 
 
-def plate(*arguments):
-    printed = subprocess.run([os.environ["PROGRAM"], *arguments], check=True, capture_output=True)
-    assert b"NaN" not in printed.stdout
-    return ElementTree.fromstring(printed.stdout)
+def count_specks(cloth, color):
+    """Each speck has to be big enough to see, dark against the cloth, and apart from the rest."""
+    specks = tagged(cloth, "circle")
+    for speck in specks:
+        assert 2 * length(speck, "r") >= 0.5 * MM
+        assert contrast(speck.get("fill"), color) >= 3  # what WCAG asks of a graphic
+    discs = [(position(speck), length(speck, "r")) for speck in specks]
+    for (a, a_radius), (b, b_radius) in itertools.combinations(discs, 2):
+        assert math.dist(a, b) > a_radius + b_radius
+    return len(specks)
 
 
-def tagged(node, tag):
-    return node.findall(".//{*}" + tag)
+def read_quadrat(quadrat):
+    """Returns the color of a square centimetre of cloth, and its number of specks."""
+    [square] = tagged(quadrat, "rect")
+    assert length(square, "width") == length(square, "height") == 10 * MM
+    assert all(is_inside(position(speck), corners(square)) for speck in tagged(quadrat, "circle"))
+    return square.get("fill"), count_specks(quadrat, square.get("fill"))
 
 
-def classed(node, name):
-    return node.findall(f".//*[@class='{name}']")
-
-
-def words(node):
-    return [text.text for text in tagged(node, "text")]
-
-
-def points(path):
-    numbers = [float(number) for number in re.findall(r"-?[\d.]+", path.get("d"))]
-    return list(zip(numbers[::2], numbers[1::2]))
-
-
-def position(node):
-    return float(node.get("x")), float(node.get("y"))
-
-
-def is_inside(spot, polygon):
-    x, y = spot
-    sides = zip(polygon, polygon[1:] + polygon[:1])
-    return sum((ay > y) != (by > y) and x < ax + (bx - ax) * (y - ay) / (by - ay)
-               for (ax, ay), (bx, by) in sides) % 2 == 1
-
-
-def read_specimen(card):
+def read_specimen(card, sheet):
     [quadrat] = classed(card, "quadrat")
-    color = tagged(quadrat, "rect")[0].get("fill")
-    red, green, blue = bytes.fromhex(color[1:])
-    specks = len(tagged(quadrat, "circle"))
-    assert len(tagged(tagged(card, "pattern")[0], "circle")) == specks
-    assert any(path.get("fill") == color for path in tagged(card, "path"))
+    color, specks = read_quadrat(quadrat)
+
+    # The garment is dyed to match, and then stippled. A pattern's id counts across the whole sheet.
+    [dyed] = [path for path in tagged(card, "path") if path.get("fill") == color]
+    [stippled] = [path for path in tagged(card, "path") if path.get("fill").startswith("url(")]
+    [pattern] = [each for each in tagged(sheet, "pattern")
+                 if stippled.get("fill") == f"url(#{each.get('id')})"]
+    assert stippled.get("d") == dyed.get("d") and count_specks(pattern, color) == specks
+    assert length(pattern, "width") == length(pattern, "height") == 10 * MM
 
     texts = words(card)
     notes = dict(zip(texts, texts[1:]))
     return {
         "number": texts[0].rstrip("."),
         "specks": specks,
-        "gray": 0.2126 * red + 0.7152 * green + 0.0722 * blue,
+        "color": color,
         "machines": [notes["Washed in"], notes["Dried in"]],
         "before": {notes["Came in"], notes["Folded at"]},
         "after": {notes["Folded at"], notes["Left in"]},
     }
 
 
+def check_scale(sheet, specimens):
+    """The scale runs from left to right as the washes did. Returns the names above its squares."""
+    [key] = [group for group in sheet if "ORDER THE SPECIMENS" in words(group)]
+    squares = sorted(classed(key, "quadrat"), key=position)
+    assert list(map(read_quadrat, squares)) == [(s["color"], s["specks"]) for s in specimens]
+
+    tops = [(x + 5 * MM, y) for x, y in map(position, squares)]
+    names = [nearest(tagged(key, "text"), top).text for top in tops]
+    assert names[0] == "Shocking rose" and names[-1] == "Faintest blush" and len(set(names)) == 8
+    return names
+
+
+def find_map(sheet):
+    [drawn] = [group for group in sheet if classed(group, "habitat")]
+    return drawn
+
+
+def map_marks(sheet):
+    """All that's drawn on the map, in order, wherever the map is on its page."""
+    return [(node.tag, (node.text or "").strip(), {**node.attrib, "placing": None})
+            for node in find_map(sheet).iter()][1:]
+
+
 def read_map(sheet):
     """Returns the hiding place and the outline of each basket's or table's habitat."""
-    [drawn] = [group for group in sheet if classed(group, "habitat")]
+    drawn = find_map(sheet)
     habitats = {}
     for border in classed(drawn, "habitat"):
         outline = points(border)
@@ -83,7 +97,8 @@ def read_map(sheet):
 def find_crossings(specimens):
     crossings = []
     for earlier, later in zip(specimens, specimens[1:]):
-        assert later["specks"] < earlier["specks"] and later["gray"] >= earlier["gray"] + 15
+        assert later["specks"] < earlier["specks"]
+        assert gray(later["color"]) >= gray(earlier["color"]) + 15
         [place] = (earlier["before"] | earlier["after"]) & (later["before"] | later["after"])
         assert place in earlier["after"] and place in later["before"]
         crossings.append(place)
@@ -91,27 +106,30 @@ def find_crossings(specimens):
 
 
 def check_life_size(answer):
-    mm_per_unit = float(answer.get("width").removesuffix("mm")) / float(answer.get("viewBox").split()[2])
-    assert float(classed(answer, "ruler")[0].get("width")) * mm_per_unit == 100
+    assert length(classed(answer, "ruler")[0], "width") == 100 * MM
 
-    [group] = answer.findall(".//*[@class='sock']/..")
-    scale = float(re.fullmatch(r"scale\((.*)\)", group.get("transform"))[1])
-    outline = points(classed(group, "sock")[0])
+    outline = points(classed(answer, "sock")[0])
     heel, toe = max(outline), min(outline)
     stated = int(re.search(r"(\d+) mm from heel to toe", " ".join(words(answer)))[1])
-    assert abs(math.dist(heel, toe) * scale * mm_per_unit - stated) < 3
+    assert abs(math.dist(heel, toe) / MM - stated) < 3
 
 
 def check(seed):
     puzzle, answer = plate(str(seed)), plate(str(seed), "--answer")
-    specimens = sorted(map(read_specimen, classed(puzzle, "specimen")), key=lambda s: -s["specks"])
+    specimens = [read_specimen(card, puzzle) for card in classed(puzzle, "specimen")]
+    specimens.sort(key=lambda s: -s["specks"])
+    shades = check_scale(puzzle, specimens)
     habitats = read_map(puzzle)
     crossings = find_crossings(specimens)
     assert all(place in habitats for s in specimens for place in s["before"] | s["after"])
     [undisturbed] = set(habitats) - set(crossings)
-    cover, outline = habitats[undisturbed]
+    cover = habitats[undisturbed][0]
 
-    assert read_map(answer) == habitats
+    # Plate II has the same map, though at another place on its page.
+    marks = map_marks(puzzle)
+    assert map_marks(answer)[:len(marks)] == marks
+    habitats = read_map(answer)
+    outline = habitats[undisturbed][1]
     assert words(answer)[1] == cover.upper()
     x, y = position(tagged(classed(answer, "roost")[0], "rect")[0])
     assert is_inside((x + 86, y + 34), outline)
@@ -127,6 +145,7 @@ def check(seed):
     cells = words(classed(answer, "itinerary")[0])[5:-1]
     rows = [cells[at:at + 6] for at in range(0, len(cells), 6)]
     assert [row[0] for row in rows] == [s["number"] for s in specimens]
+    assert [row[1] for row in rows] == shades
     assert [row[3:5] for row in rows] == [s["machines"] for s in specimens]
     assert [row[5] for row in rows[:-1]] == [f"changed loads at {place}" for place in crossings]
     check_life_size(answer)

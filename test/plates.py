@@ -1,0 +1,115 @@
+"""Reads a printed plate, for the scripts in this folder. Positions are on the page, after every
+transform, and an element has the fill and the stroke that it inherits."""
+import cmath
+import math
+import os
+import re
+import subprocess
+import xml.etree.ElementTree as ElementTree
+
+MM = 4  # units of the page
+
+
+def printed(*arguments):
+    svg = subprocess.run([os.environ["PROGRAM"], *arguments], check=True, capture_output=True).stdout
+    assert b"NaN" not in svg
+    return svg
+
+
+def plate(*arguments):
+    sheet = ElementTree.fromstring(printed(*arguments))
+    assert (sheet.get("width"), sheet.get("height")) == ("420mm", "297mm")
+    assert sheet.get("viewBox") == f"0 0 {420 * MM} {297 * MM}"
+    place_on_page(sheet, 0, 1)
+    return sheet
+
+
+def place_on_page(node, offset, factor):
+    """Records where a node's points go. As complex numbers, that's `offset + factor * point`."""
+    for kind, arguments in re.findall(r"(\w+)\((.*?)\)", node.get("transform", "")):
+        if kind == "translate":
+            offset += factor * complex(*numbers(arguments))
+        else:
+            [amount] = numbers(arguments)
+            factor *= {"scale": amount, "rotate": cmath.rect(1, math.radians(amount))}[kind]
+    node.set("placing", (offset, factor))
+    for child in node:
+        for paint in ["fill", "stroke"]:
+            child.attrib.setdefault(paint, node.get(paint))
+        place_on_page(child, offset, factor)
+
+
+def numbers(text):
+    return [float(number) for number in re.findall(r"-?[\d.]+", text)]
+
+
+def tagged(node, tag):
+    return node.findall(".//{*}" + tag)
+
+
+def classed(node, name):
+    return node.findall(f".//*[@class='{name}']")
+
+
+def words(node):
+    return [text.text for text in tagged(node, "text")]
+
+
+def on_page(node, x, y):
+    offset, factor = node.get("placing")
+    spot = offset + factor * complex(x, y)
+    return spot.real, spot.imag
+
+
+def position(node):
+    """A text's anchor, a rectangle's top left corner, a circle's center or a group's origin."""
+    return on_page(node, *(float(node.get(axis, node.get("c" + axis, 0))) for axis in "xy"))
+
+
+def length(node, name):
+    return float(node.get(name)) * abs(node.get("placing")[1])
+
+
+def points(path):
+    """The points of a path that has only absolute pairs of coordinates."""
+    assert re.fullmatch(r"[MLQZ\d. -]+", path.get("d"))
+    coordinates = numbers(path.get("d"))
+    return [on_page(path, x, y) for x, y in zip(coordinates[::2], coordinates[1::2])]
+
+
+def corners(rect):
+    (x, y), width, height = position(rect), length(rect, "width"), length(rect, "height")
+    return [(x, y), (x + width, y), (x + width, y + height), (x, y + height)]
+
+
+def is_inside(spot, polygon):
+    x, y = spot
+    sides = zip(polygon, polygon[1:] + polygon[:1])
+    return sum((ay > y) != (by > y) and x < ax + (bx - ax) * (y - ay) / (by - ay)
+               for (ax, ay), (bx, by) in sides) % 2 == 1
+
+
+def nearest(nodes, spot):
+    return min(nodes, key=lambda node: math.dist(position(node), spot))
+
+
+def channels(color):
+    assert re.fullmatch(r"#[0-9a-f]{6}", color), f"{color} isn't a solid color"
+    return bytes.fromhex(color[1:])
+
+
+def weighted(red, green, blue):
+    return 0.2126 * red + 0.7152 * green + 0.0722 * blue
+
+
+def gray(color):
+    return weighted(*channels(color))
+
+
+def contrast(ink, ground):
+    """How many times as much light the ground reflects as the ink, by WCAG's formula."""
+    def light(color):
+        levels = [channel / 255 for channel in channels(color)]
+        return weighted(*(v / 12.92 if v <= 0.04045 else ((v + 0.055) / 1.055) ** 2.4 for v in levels))
+
+    return (light(ground) + 0.05) / (light(ink) + 0.05)
