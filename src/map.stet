@@ -94,6 +94,18 @@ test "the map names every basket, table and habitat" (seed: Int) {
   }
 }
 
+test "the map numbers eight washers and six dryers, each in its own place" (seed: Int) {
+  var rng = random.new(seed)
+  plan = floor_plan.lay_out(edit rng)
+  drawn = machines(plan).into_text()
+  for row in [plan.washers, plan.dryers] {
+    for i, at in row {
+      (_, some(rest)) = drawn.cut_text("translate({at})") else panic("nothing stands there")
+      expect rest.cut_text("</g>").0.contains(">{i + 1}</text>")
+    }
+  }
+}
+
 test "every cover's caption fits on two lines" {
   expect ink.wrap(each(floor_plan.Cover.all).title, caption_width, caption_size).size <= 2
 }

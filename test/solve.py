@@ -4,11 +4,14 @@ plate II against that. It knows the plate's instructions, and none of the progra
 import itertools
 import math
 import re
+from collections import namedtuple
 
 from plates import (MM, classed, contrast, corners, gray, is_inside, length, nearest, plate, points,
                     position, tagged, words)
 
 SEEDS = [*range(150), -1, -2**63, 2**63 - 1]
+
+Habitat = namedtuple("Habitat", "name outline cover place_picture cover_picture")
 
 
 def count_specks(cloth, color):
@@ -78,19 +81,60 @@ def map_marks(sheet):
             for node in find_map(sheet).iter()][1:]
 
 
+def pictures(drawn):
+    """The machines, baskets, tables and hiding places on a map, in the order they're drawn."""
+    return [group for group in drawn if group.get("transform") and group.findall("{*}path")]
+
+
+def read_machines(sheet):
+    """Returns each washer's and dryer's picture. Its kind is that of the nearest bank or upland."""
+    drawn = find_map(sheet)
+    regions = [text for text in tagged(drawn, "text")
+               if text.text.endswith("Washer Bank") or text.text == "DRYER UPLANDS"]
+    machines = {}
+    for picture in pictures(drawn):
+        if re.fullmatch(r"\d", "".join(words(picture))):
+            is_washer = "Washer" in nearest(regions, position(picture)).text
+            name = f"{'Washer' if is_washer else 'Dryer'} {words(picture)[0]}"
+
+            # Plate II paints each washer again, over itself.
+            assert position(machines.get(name, picture)) == position(picture), f"{name} is there twice"
+            machines[name] = picture
+
+    assert set(machines) == {*(f"Washer {n}" for n in range(1, 9)), *(f"Dryer {n}" for n in range(1, 7))}
+    assert len(set(map(position, machines.values()))) == len(machines)
+    return machines
+
+
+def check_borders(drawn, outline):
+    """A habitat's tint may not print, so it needs a dashed line or a wall all the way around."""
+    [dashed] = [path for path in drawn.findall("{*}path") if path.get("stroke-dasharray") == "8 4 0.1 4"]
+    assert contrast(dashed.get("stroke"), "#ffffff") >= 3 and length(dashed, "stroke-width") >= 1
+    inked = set(points(dashed))
+    left, top = position(drawn)
+    assert all((x, y) in inked or x - left in (0, 840) or y - top in (0, 600) for x, y in outline)
+
+
 def read_map(sheet):
-    """Returns the hiding place and the outline of each basket's or table's habitat."""
+    """Returns each basket's or table's habitat."""
     drawn = find_map(sheet)
     habitats = {}
-    for border in classed(drawn, "habitat"):
-        outline = points(border)
-        [place] = [text.text for text in tagged(drawn, "text")
-                   if re.fullmatch(r"(Basket|Table) \w", text.text)
-                   and is_inside(position(text), outline)]
-        [cover] = [" ".join(words(caption)) for caption in classed(drawn, "cover")
-                   if all(is_inside(position(line), outline) for line in tagged(caption, "text"))]
-        habitats[place] = (cover, outline)
-    assert len({cover for cover, _ in habitats.values()}) == 8
+    for tint in classed(drawn, "habitat"):
+        outline = points(tint)
+        check_borders(drawn, outline)
+        captions = [text for text in drawn.findall("{*}text") if is_inside(position(text), outline)]
+        [name] = [text.text for text in captions if text.text.isupper()]
+        [place] = [text for text in captions if re.fullmatch(r"(Basket|Table) \w", text.text)]
+        [cover] = [caption for caption in classed(drawn, "cover")
+                   if all(is_inside(position(line), outline) for line in caption)]
+
+        here = [picture for picture in pictures(drawn) if is_inside(position(picture), outline)]
+        place_picture, cover_picture = nearest(here, position(place)), nearest(here, position(cover[0]))
+        assert len(here) == 2 and place_picture is not cover_picture
+        habitats[place.text] = Habitat(name, outline, " ".join(words(cover)), place_picture, cover_picture)
+
+    assert len({habitat.cover for habitat in habitats.values()}) == 8
+    assert len({habitat.name for habitat in habitats.values()}) == 8
     return habitats
 
 
@@ -122,14 +166,16 @@ def check(seed):
     habitats = read_map(puzzle)
     crossings = find_crossings(specimens)
     assert all(place in habitats for s in specimens for place in s["before"] | s["after"])
+    machines = read_machines(puzzle)
+    assert all(machine in machines for s in specimens for machine in s["machines"])
     [undisturbed] = set(habitats) - set(crossings)
-    cover = habitats[undisturbed][0]
+    cover = habitats[undisturbed].cover
 
     # Plate II has the same map, though at another place on its page.
     marks = map_marks(puzzle)
     assert map_marks(answer)[:len(marks)] == marks
     habitats = read_map(answer)
-    outline = habitats[undisturbed][1]
+    outline = habitats[undisturbed].outline
     assert words(answer)[1] == cover.upper()
     x, y = position(tagged(classed(answer, "roost")[0], "rect")[0])
     assert is_inside((x + 86, y + 34), outline)
@@ -139,7 +185,7 @@ def check(seed):
     assert len(legs) == 9
     for leg, place in zip(legs, crossings + [None, undisturbed]):
         if place:
-            border = habitats[place][1]
+            border = habitats[place].outline
             assert is_inside(leg[-1], border) or min(math.dist(leg[-1], p) for p in border) < 12
 
     cells = words(classed(answer, "itinerary")[0])[5:-1]
