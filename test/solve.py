@@ -9,7 +9,8 @@ from collections import namedtuple
 from plates import (MM, classed, contrast, corners, gray, is_inside, length, nearest, plate, points,
                     position, tagged, words)
 
-SEEDS = [*range(150), -1, -2**63, 2**63 - 1]
+# Of the first 6,000 seeds, 2846 has the two closest numbers on its arrows.
+SEEDS = [*range(150), 2846, -1, -2**63, 2**63 - 1]
 
 Habitat = namedtuple("Habitat", "name outline cover place_picture cover_picture")
 
@@ -50,6 +51,7 @@ def read_specimen(card, sheet):
     notes = dict(zip(texts, texts[1:]))
     return {
         "number": texts[0].rstrip("."),
+        "name": texts[2],
         "specks": specks,
         "color": color,
         "machines": [notes["Washed in"], notes["Dried in"]],
@@ -158,44 +160,114 @@ def check_life_size(answer):
     assert abs(math.dist(heel, toe) / MM - stated) < 3
 
 
-def check(seed):
-    puzzle, answer = plate(str(seed)), plate(str(seed), "--answer")
-    specimens = [read_specimen(card, puzzle) for card in classed(puzzle, "specimen")]
-    specimens.sort(key=lambda s: -s["specks"])
-    shades = check_scale(puzzle, specimens)
-    habitats = read_map(puzzle)
-    crossings = find_crossings(specimens)
-    assert all(place in habitats for s in specimens for place in s["before"] | s["after"])
-    machines = read_machines(puzzle)
-    assert all(machine in machines for s in specimens for machine in s["machines"])
-    [undisturbed] = set(habitats) - set(crossings)
-    cover = habitats[undisturbed].cover
+def points_at(behind, end, picture):
+    """Whether a line is heading for a picture, and stops just short of it."""
+    gap = math.dist(end, position(picture))
+    return gap < 45 and gap < math.dist(behind, position(picture))
 
-    # Plate II has the same map, though at another place on its page.
-    marks = map_marks(puzzle)
-    assert map_marks(answer)[:len(marks)] == marks
-    habitats = read_map(answer)
-    outline = habitats[undisturbed].outline
-    assert words(answer)[1] == cover.upper()
-    x, y = position(tagged(classed(answer, "roost")[0], "rect")[0])
-    assert is_inside((x + 86, y + 34), outline)
 
-    # Each arrow but the last two ends at a crossing: in its habitat, or just short of it.
-    legs = [points(leg) for leg in classed(answer, "leg")]
-    assert len(legs) == 9
+def check_arrows(answer, stops):
+    """Each arrow leaves one stop's picture and points at the next. Returns each one's points."""
+    drawn = find_map(answer)
+    arrows = classed(drawn, "leg")
+    assert len(arrows) == len(stops) - 1
+    assert [arrow.get("stroke-dasharray") != "none" for arrow in arrows] == [False] * 8 + [True]
+
+    for arrow, start, end in zip(arrows, stops, stops[1:]):
+        assert contrast(arrow.get("stroke"), "#ffffff") >= 3 and length(arrow, "stroke-width") >= 2
+        line = points(arrow)
+        assert points_at(line[1], line[0], start) and points_at(line[-2], line[-1], end)
+
+        head = drawn[list(drawn).index(arrow) + 1]
+        tip, *barbs = points(head)
+        neck = [sum(axis) / 2 for axis in zip(*barbs)]
+        assert head.get("fill") == arrow.get("stroke") and tip == line[-1] and points_at(neck, tip, end)
+    return list(map(points, arrows))
+
+
+def check_badges(answer, legs, specimens):
+    """Each ride bears its load's number, on a disc of its shade."""
+    badges = [group for group in find_map(answer) if group.findall("{*}circle")]
+    assert len(badges) == len(specimens)
+    for specimen, leg in zip(specimens, legs):
+        [badge] = [badge for badge in badges if words(badge) == [specimen["number"]]]
+        assert tagged(badge, "circle")[0].get("fill") == specimen["color"]
+        assert min(math.dist(position(badge), step) for step in leg) < 0.2
+
+    # Discs can touch where the map is crowded, but none may hide a machine's or a load's number.
+    for badge in badges:
+        for number in tagged(find_map(answer), "text"):
+            if re.fullmatch(r"\d", number.text) and number not in badge:
+                x, baseline = position(number)
+                assert math.dist(position(badge), (x, baseline - 5)) >= length(badge[0], "r") + 6
+
+
+def check_route(answer, specimens, crossings, undisturbed):
+    habitats, machines = read_map(answer), read_machines(answer)
+    first_washer = machines[specimens[0]["machines"][0]]
+    last_dryer = machines[specimens[-1]["machines"][1]]
+    roost = habitats[undisturbed].cover_picture
+    stops = [first_washer, *(habitats[place].place_picture for place in crossings), last_dryer, roost]
+    legs = check_arrows(answer, stops)
+    check_badges(answer, legs, specimens)
+
+    # An arrow to a crossing or to the roost ends in that habitat, or just short of it.
     for leg, place in zip(legs, crossings + [None, undisturbed]):
         if place:
             border = habitats[place].outline
             assert is_inside(leg[-1], border) or min(math.dist(leg[-1], p) for p in border) < 12
 
-    cells = words(classed(answer, "itinerary")[0])[5:-1]
+    # Those two machines and the hiding place are framed, and nothing else is.
+    drawn = find_map(answer)
+    spots = set(map(position, pictures(drawn)))
+    framed = [{spot for spot in spots if is_inside(spot, corners(frame))}
+              for frame in tagged(drawn, "rect")]
+    assert framed == [{position(stop)} for stop in [first_washer, last_dryer, roost]]
+
+    for specimen in specimens:
+        porthole = tagged(machines[specimen["machines"][0]], "path")[-1]
+        assert porthole.get("fill") == specimen["color"]
+
+
+def check_itinerary(answer, specimens, shades, crossings):
+    [table] = classed(answer, "itinerary")
+    cells = words(table)[5:-1]
     rows = [cells[at:at + 6] for at in range(0, len(cells), 6)]
-    assert [row[0] for row in rows] == [s["number"] for s in specimens]
-    assert [row[1] for row in rows] == shades
-    assert [row[3:5] for row in rows] == [s["machines"] for s in specimens]
-    assert [row[5] for row in rows[:-1]] == [f"changed loads at {place}" for place in crossings]
+    moves = [f"changed loads at {place}" for place in crossings] + ["slipped out, and went to roost"]
+    assert rows == [[s["number"], shade, s["name"], *s["machines"], move]
+                    for s, shade, move in zip(specimens, shades, moves)]
+    assert [disc.get("fill") for disc in tagged(table, "circle")] == [s["color"] for s in specimens]
+
+
+def check_story(answer, undisturbed, habitat):
+    _, title, subtitle, *rest = words(answer)
+    assert title == habitat.cover.upper() and f"Taken alive {habitat.cover.lower()}." in rest
+    told = re.fullmatch(r"The sock never changed loads at (.*), and so it settled in (.*)\.", subtitle)
+    assert told[1] == undisturbed and told[2].upper() == habitat.name
+
+
+def check(seed):
+    puzzle, answer = plate(str(seed)), plate(str(seed), "--answer")
+    assert f"PLATE I · SURVEY NO. {seed}" in words(puzzle)
+    assert f"PLATE II · SURVEY NO. {seed}" in words(answer)
+
+    specimens = [read_specimen(card, puzzle) for card in classed(puzzle, "specimen")]
+    specimens.sort(key=lambda s: -s["specks"])
+    shades = check_scale(puzzle, specimens)
+    habitats, machines = read_map(puzzle), read_machines(puzzle)
+    assert all(place in habitats for s in specimens for place in s["before"] | s["after"])
+    assert all(machine in machines for s in specimens for machine in s["machines"])
+    crossings = find_crossings(specimens)
+    [undisturbed] = set(habitats) - set(crossings)
+
+    # Plate II has the same map, though at another place on its page.
+    marks = map_marks(puzzle)
+    assert map_marks(answer)[:len(marks)] == marks
+    check_story(answer, undisturbed, habitats[undisturbed])
+    check_route(answer, specimens, crossings, undisturbed)
+    check_itinerary(answer, specimens, shades, crossings)
     check_life_size(answer)
-    return cover
+    return habitats[undisturbed].cover
 
 
 covers = set()
