@@ -151,6 +151,23 @@ def find_crossings(specimens):
     return crossings
 
 
+def find_suspects(trail, rest, unvisited):
+    """The places that a reader could be left with, who tried the specimens in every order."""
+    if not rest:
+        return unvisited
+    suspects = set()
+    for specimen in rest:
+        shared = set()
+        if trail:
+            last = trail[-1]
+            shared = (last["before"] | last["after"]) & (specimen["before"] | specimen["after"])
+            if len(shared) != 1 or not shared <= last["after"] & specimen["before"] & unvisited:
+                continue
+        others = [other for other in rest if other is not specimen]
+        suspects |= find_suspects(trail + [specimen], others, unvisited - shared)
+    return suspects
+
+
 def check_life_size(answer):
     assert length(classed(answer, "ruler")[0], "width") == 100 * MM
 
@@ -259,6 +276,7 @@ def check(seed):
     assert all(machine in machines for s in specimens for machine in s["machines"])
     crossings = find_crossings(specimens)
     [undisturbed] = set(habitats) - set(crossings)
+    assert len(find_suspects([], specimens, set(habitats))) >= 3
 
     # Plate II has the same map, though at another place on its page.
     marks = map_marks(puzzle)
