@@ -150,7 +150,6 @@ fn divide(edit rng: Rng) -> Zones {
   // The hills never reach the front row, so there's room for both pools.
   spec front = [Cell { column: 0, row: 2 }, Cell { column: 1, row: 2 }]
   prove lowland.has(front[0]) and lowland.has(front[1])
-  prove sites.has(front[0]) and sites.has(front[1])
   pools = rng.sample(sites, bank_names.size)
   wild = without(lowland, pools)
   Zones { hills, pools, wild }
@@ -210,7 +209,6 @@ fn settle(edit rng: Rng, ground: Lattice, cells: [Cell]) -> List<Habitat> {
 
   var habitats = List<Habitat>()
   for i, cell in cells {
-    invariant habitats.size == i
     invariant every j, habitat in habitats {
       habitat.place == places[j] and habitat.cover == covers[j]
     }

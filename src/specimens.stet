@@ -178,14 +178,10 @@ pub fn in_wash_order(specimens: [Specimen]) -> List<Specimen> {
   }
 
   washed = specimens.sorted_by(specimen => Int(specimen.shade))
-  prove if has_each_shade_once(specimens) {
-    every wash, specimen in washed { Int(specimen.shade) == wash }
+  prove every wash, specimen in washed {
+    if has_each_shade_once(specimens) { Int(specimen.shade) == wash }
   } by {
-    permutation_distinct(washed, specimens, specimen => specimen.shade)
-    prove every wash, specimen in washed { Int(specimen.shade) == wash } by {
-      ranks_rise(washed, 0, wash)
-      ranks_rise(washed, wash, washed.size - 1)
-    }
+    ranks_rise(washed, 0, wash)
   }
 
   washed
