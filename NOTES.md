@@ -25,5 +25,7 @@
 - The soap machine is on every map, against the back wall. The other seven hiding places vary.
 - Plate II's arrows join the crossings, from the first washer to the last dryer. The machines in
   between are in its table, and each washer's porthole shows the shade of its wash.
+- Where the map is crowded, an arrow may cross a caption or run under another arrow's number. A
+  number never hides a machine's or another load's.
 - `--out` replaces a file that's already there, and doesn't make a missing folder.
 - The lettering is laid out for Times, or a face with its widths, which the viewer has to supply.

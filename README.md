@@ -19,26 +19,49 @@ saved.
 3. The sock won't settle in a habitat where it changed loads. That leaves one, with one hiding place.
 
 ## What's proved
-- In every migration, each load shares exactly one basket or table with the next, the earlier load
-  after its wash and the later before its own. The sock changes loads there.
-- Striking off those places leaves exactly one, which is the migration's roost.
+These hold for every seed that gives a puzzle.
+- There's one specimen of each of the eight shades, and it has the load from that shade's wash. No
+  two have as many specks, and every load has a washer to itself.
+- In order of their specks, each specimen shares exactly one basket or table with the next, the
+  earlier load after its wash and the later before its own. The sock changes loads there.
+- Each basket and table has exactly one habitat, and no two habitats have the same hiding place. One
+  of those is behind the soap machine. The floor plan has eight washers and six dryers.
+- A reader who strikes off the shared places is left with exactly one habitat, and so one hiding
+  place. That's the roost that plate II is given to draw.
 - Each shade is at least 15 levels of 255 lighter in gray than the one before, and has at least a
   quarter fewer specks. None is white or unspeckled.
 
-The first two hold because the rules are checked on every call: the program invents loads until some
-pass that check. That it always finds some is only tested.
+That the loads meet as they should, and leave just one place, is because those rules are checked on
+every call: the program invents loads until some pass that check. That it always finds some, and
+draws them without a panic, is only tested.
+
+The proofs stop at the survey, which is the data that both plates are drawn from. Nothing is proved
+about where things stand on the map, or about the SVG.
 
 ## What's only tested
-- That the plates show the migration faithfully. For 153 seeds, test/solve.py solves plate I from its
-  printed specks, notes and borders, and compares plate II with that. It also measures the sock.
-- That the shades are needed: without them, the notes fit at least three hiding places. This is
+- **That the plates show the survey faithfully.** For 154 seeds, test/solve.py solves plate I from
+  its printed specks, notes and borders. It checks the specks' size and contrast, the order of the
+  scale, and that every machine is on the map. It then compares plate II with its own answer: both
+  ends of each arrow and the number on it, the frames, the portholes, the table and the lines that
+  name the roost. It also measures the sock.
+- **That plate I can be read in gray.** For five seeds, test/render.py has Chromium draw it. It
+  counts the specks in each square from the pixels, and checks that no label is faint, covered, off
+  the plate or run into another. Plate II's pixels aren't checked, and nor is a real printer.
+- **That the shades are needed:** without them, the notes fit at least three hiding places. This is
   checked on every call too.
 - That specimen numbers don't follow the shades, and that each basket or table is the answer about
   as often.
-- That each habitat holds one basket or table and one hiding place, clear of its borders.
-- That a seed always gives the same plates.
+- That a habitat's basket or table and its hiding place stand inside it, clear of its borders, and
+  that the soap machine is against the back wall.
+- **That a seed keeps its plates from one release to the next.** src/survey.tests pins the
+  specimens, the map and the roost of 400 seeds, and test/reprint.sh pins both plates of 102, byte
+  for byte.
+
+`stet prove --thorough` checks the proofs, and `stet test --thorough --scripts` runs the tests. The
+scripts need python3. test/render.py is skipped without Chromium, and needs Times or a face with its
+widths.
 
 ## Where things are
 In src/, clues.stet and shades.stet have the rules. survey.stet turns a seed into a migration
-(inventing), its specimens and a floor plan. puzzle_plate.stet and answer_plate.stet draw those, with
-the other modules as their pens.
+(inventing), its specimens and a floor plan, and solving.stet proves that a reader can solve it.
+puzzle_plate.stet and answer_plate.stet draw those, with the other modules as their pens.
