@@ -6,6 +6,7 @@ import ./geometry { point }
 import ./ink { label }
 import ./specimens { Specimen }
 import ./stipple
+import ./survey
 
 pub const width = 336.0
 pub const height = 274.0
@@ -51,4 +52,12 @@ test "every remark fits on the two lines at the foot of a card" {
   for remark in specimens.remarks_on(each(specimens.Garment.all)) {
     expect ink.wrap(remark, width, remark_size).size <= 2
   }
+}
+
+test "a load that gained the sock at a table was there before its wash, by its own notes" {
+  surveyed = survey.of_seed(7)
+  expect surveyed.migration.crossings[3] == :table_z
+
+  dyed = specimens.in_wash_order(surveyed.specimens)[4]
+  expect draw(dyed).text().cut_text(">Washed in<").0.contains(">Table Z<")
 }
