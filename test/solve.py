@@ -15,6 +15,10 @@ SEEDS = [*range(150), 2846, -1, -2**63, 2**63 - 1]
 Habitat = namedtuple("Habitat", "name outline cover place_picture cover_picture")
 
 
+def is_place(text):
+    return re.fullmatch(r"(Basket|Table) \w", text.text)
+
+
 def count_specks(cloth, color):
     """Each speck has to be big enough to see, dark against the cloth, and apart from the rest."""
     specks = tagged(cloth, "circle")
@@ -49,14 +53,18 @@ def read_specimen(card, sheet):
 
     texts = words(card)
     notes = dict(zip(texts, texts[1:]))
+
+    # The notes are in the order of events, from the top down, and a reader knows no more than that.
+    [wash] = [position(text)[1] for text in tagged(card, "text") if text.text == "Washed in"]
+    visits = [(position(text)[1], text.text) for text in tagged(card, "text") if is_place(text)]
     return {
         "number": texts[0].rstrip("."),
         "name": texts[2],
         "specks": specks,
         "color": color,
         "machines": [notes["Washed in"], notes["Dried in"]],
-        "before": {notes["Came in"], notes["Folded at"]},
-        "after": {notes["Folded at"], notes["Left in"]},
+        "before": {place for y, place in visits if y < wash},
+        "after": {place for y, place in visits if y > wash},
     }
 
 
@@ -126,7 +134,7 @@ def read_map(sheet):
         check_borders(drawn, outline)
         captions = [text for text in drawn.findall("{*}text") if is_inside(position(text), outline)]
         [name] = [text.text for text in captions if text.text.isupper()]
-        [place] = [text for text in captions if re.fullmatch(r"(Basket|Table) \w", text.text)]
+        [place] = [text for text in captions if is_place(text)]
         [cover] = [caption for caption in classed(drawn, "cover")
                    if all(is_inside(position(line), outline) for line in caption)]
 
