@@ -6,7 +6,8 @@
   is shy: each basket and table stands in a habitat with one hiding place, and the sock roosts in
   the only habitat where it never changed loads. Plate I says so.
 - **When have two loads "really met"?** Here, when they used the same basket or table, the earlier
-  one after its wash and the later one before its own. The notes give no times, since those would
+  one after its wash and the later one before its own. So each load is sorted at its table before
+  the wash and folded there after it, and its notes say both. They give no times, since those would
   give away the order of the washes.
 
 ## Rules that must always hold
@@ -27,5 +28,7 @@
   between are in its table, and each washer's porthole shows the shade of its wash.
 - Where the map is crowded, an arrow may cross a caption or run under another arrow's number. A
   number never hides a machine's or another load's.
+- A new release may mend how a plate is drawn. It keeps each seed's specimens, map and roost, so its
+  plate II still answers an old plate I.
 - `--out` replaces a file that's already there, and doesn't make a missing folder.
 - The lettering is laid out for Times, or a face with its widths, which the viewer has to supply.

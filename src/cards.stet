@@ -29,10 +29,13 @@ pub fn draw(specimen: Specimen) -> Html {
   "<g class='specimen'>\n{parts}</g>\n"
 }
 
-// The places where loads can meet are in bold, since a reader compares those.
+// The notes are in the order of events, so a table is there twice: the sock can join a load at the
+// sorting, and leave it at the folding. The places where loads can meet are in bold, since a reader
+// compares those.
 fn notes(load: clues.Load) -> Html {
   rows: List<(Text, Text, ink.Face)> = [
     ("Came in", load.came_in.title(), :bold),
+    ("Sorted at", load.folded_at.title(), :bold),
     ("Washed in", "Washer {load.washer}", :roman),
     ("Dried in", "Dryer {load.dryer}", :roman),
     ("Folded at", load.folded_at.title(), :bold),
@@ -40,7 +43,7 @@ fn notes(load: clues.Load) -> Html {
   ]
   var parts = List<Html>()
   for i, (event, place, face) in rows {
-    at = point(186.0, 130.0 + 20.0 * F64(i))
+    at = point(186.0, 126.0 + 18.0 * F64(i))
     parts.push(label(at, event, 15.0, :italic))
     parts.push(label(at.moved(74.0, 0.0), place, 15.5, face))
   }

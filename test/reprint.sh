@@ -19,5 +19,5 @@ check() {
   fi
 }
 
-check "4234240881 17888867"
+check "392933919 18153251"
 check "1177894975 23801483" --answer
