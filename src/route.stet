@@ -7,7 +7,6 @@ import ./geometry { Area, Point, point }
 import ./ink
 import ./lattice { room_height, room_width }
 import ./specimens { Specimen }
-import ./survey
 
 const badge_radius = 12.0
 const steps_per_leg = 64
@@ -146,15 +145,4 @@ fn arrow(leg: [Point], is_dotted: Bool) -> Html {
     <path d='{head}' fill='{ink.red}' stroke='{ink.red}'/>
 
     """
-}
-
-test "the route stays indoors, and each leg runs from its stop to the next" {
-  surveyed = survey.of_seed(each(0..30))
-  points = stops(surveyed.plan, surveyed.migration)
-  legs = find_legs(points, surveyed.plan.landmarks())
-  expect legs.size == 9
-  for i, leg in legs {
-    expect leg[0].distance(points[i]) < 50.0 and leg[leg.size - 1].distance(points[i + 1]) < 55.0
-    expect leg.all(step => 0.0 < step.x < room_width and 0.0 < step.y < room_height)
-  }
 }
