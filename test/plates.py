@@ -89,6 +89,20 @@ def is_inside(spot, polygon):
                for (ax, ay), (bx, by) in sides) % 2 == 1
 
 
+def lettering_box(text):
+    """The left, top, right and bottom of a short label's ink. Times averages half an em a letter."""
+    (x, baseline), size = position(text), length(text, "font-size")
+    width = 0.5 * size * len(text.text)
+    left = x - width * {"start": 0, "middle": 0.5, "end": 1}[text.get("text-anchor")]
+    return left, baseline - 0.7 * size, left + width, baseline
+
+
+def is_clear_of(box, spots, gap):
+    left, top, right, bottom = box
+    near = [(x, y) for x, y in spots if left - gap < x < right + gap and top - gap < y < bottom + gap]
+    return all(math.hypot(max(left - x, 0, x - right), max(top - y, 0, y - bottom)) >= gap for x, y in near)
+
+
 def nearest(nodes, spot):
     return min(nodes, key=lambda node: math.dist(position(node), spot))
 

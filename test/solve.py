@@ -6,11 +6,11 @@ import math
 import re
 from collections import namedtuple
 
-from plates import (MM, classed, contrast, corners, gray, is_inside, length, nearest, plate, points,
-                    position, tagged, words)
+from plates import (MM, classed, contrast, corners, gray, is_clear_of, is_inside, length, lettering_box,
+                    nearest, plate, points, position, tagged, words)
 
-# Of the first 6,000 seeds, 2846 has the two closest numbers on its arrows.
-SEEDS = [*range(150), 2846, -1, -2**63, 2**63 - 1]
+CROWDED = [2846, 15725, 20675]  # maps with little room for their arrows and numbers
+SEEDS = [*range(150), *CROWDED, -1, -2**63, 2**63 - 1]
 
 Habitat = namedtuple("Habitat", "name outline cover place_picture cover_picture")
 
@@ -210,6 +210,37 @@ def check_arrows(answer, stops):
     return list(map(points, arrows))
 
 
+def ink_along(line):
+    """Points on a line, no more than a unit apart."""
+    for (ax, ay), (bx, by) in zip(line, line[1:]):
+        steps = math.ceil(math.dist((ax, ay), (bx, by)))
+        yield from ((ax + (bx - ax) * i / steps, ay + (by - ay) * i / steps) for i in range(steps))
+    yield line[-1]
+
+
+def read_arrows(drawn):
+    """Returns the points that each arrow inks, along its line and around its head."""
+    arrows = []
+    for arrow in classed(drawn, "leg"):
+        head = points(drawn[list(drawn).index(arrow) + 1])
+        arrows.append([*ink_along(points(arrow)), *ink_along(head + head[:1])])
+    return arrows
+
+
+def read_names(drawn):
+    """Returns the box around each name or number that a note can send a reader to."""
+    numbers = [text for picture in pictures(drawn) for text in tagged(picture, "text") if len(text.text) == 1]
+    names = [*filter(is_place, tagged(drawn, "text")), *numbers]
+    return {lettering_box(text): text.text for text in names}
+
+
+def check_names_are_clear(answer):
+    drawn = find_map(answer)
+    ink = [spot for arrow in read_arrows(drawn) for spot in arrow]
+    for box, name in read_names(drawn).items():
+        assert is_clear_of(box, ink, 2), f"an arrow runs over {name}"
+
+
 def check_badges(answer, legs, specimens):
     """Each ride bears its load's number, on a disc of its shade."""
     badges = [group for group in find_map(answer) if group.findall("{*}circle")]
@@ -235,6 +266,7 @@ def check_route(answer, specimens, crossings, undisturbed):
     stops = [first_washer, *(habitats[place].place_picture for place in crossings), last_dryer, roost]
     legs = check_arrows(answer, stops)
     check_badges(answer, legs, specimens)
+    check_names_are_clear(answer)
 
     # An arrow to a crossing or to the roost ends in that habitat, or just short of it.
     for leg, place in zip(legs, crossings + [None, undisturbed]):
