@@ -84,6 +84,14 @@ pub fn FloorPlan.landmarks(self) -> List<Area> {
     + [@uplands_name_area()]
 }
 
+// The lettering that a specimen's notes send a reader to: each basket's and table's name, and each
+// machine's number.
+pub fn FloorPlan.names(self) -> List<Area> {
+  numbers = @washers.map(at => at.moved(0.0, 3.0)) + @dryers.map(at => at.moved(0.0, -4.0))
+  @habitats.map(habitat => habitat.place_name_area())
+    + numbers.map(center => Area { center, width: 8.0, height: 12.0 })
+}
+
 pub fn Bank.name_area(self) -> Area {
   Area { center: @center.moved(0.0, 27.0), width: 124.0, height: 16.0 }
 }
@@ -102,6 +110,11 @@ pub fn Habitat.cover_at(self) -> Point {
 
 pub fn Habitat.place_at(self) -> Point {
   @place_area.center.moved(if @is_cover_left { 34.0 } else { -34.0 }, 0.0)
+}
+
+fn Habitat.place_name_area(self) -> Area {
+  center = @place_at().moved(if @is_cover_left { -69.0 } else { 69.0 }, 3.0)
+  Area { center, width: 68.0, height: 12.0 }
 }
 
 pub fn lay_out(edit rng: Rng) -> FloorPlan {

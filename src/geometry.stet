@@ -35,6 +35,14 @@ pub fn Area.corners(self) -> List<Point> {
   })
 }
 
+pub fn Area.grown(self, margin: F64) -> Area {
+  Area { center: @center, width: @width + 2.0 * margin, height: @height + 2.0 * margin }
+}
+
+pub fn Area.holds(self, spot: Point) -> Bool {
+  (spot.x - @center.x).abs() <= @width / 2.0 and (spot.y - @center.y).abs() <= @height / 2.0
+}
+
 // This is 0 for a point inside the area.
 pub fn Area.distance(self, to: Point) -> F64 {
   across = max((to.x - @center.x).abs() - @width / 2.0, 0.0)
@@ -75,4 +83,6 @@ test "an area holds its center, and not a point beside it" {
   area = Area { center: point(0.0, 0.0), width: 4.0, height: 2.0 }
   expect area.center.is_inside(area.corners()) and area.distance(area.center) == 0.0
   expect not point(-3.0, 0.0).is_inside(area.corners()) and area.distance(point(5.0, 5.0)) == 5.0
+  expect area.holds(point(2.0, -1.0)) and not area.holds(each(point(-3.0, 0.0), point(0.0, 1.5)))
+  expect area.grown(1.0).corners()[0] == point(-3.0, -2.0)
 }

@@ -11,8 +11,25 @@ import ./specimens { Specimen }
 const badge_radius = 12.0
 const steps_per_leg = 64
 
+// How far an arrow's ink reaches to each side, along its line and at its head.
+const line_reach = 2.0
+const head_reach = 5.5
+const head_length = 13.0
+
+// The blank that's left around anything that has to be read.
+const gap = 2.0
+
+const floor = Area {
+  center: point(room_width / 2.0, room_height / 2.0),
+  width: room_width - 16.0,
+  height: room_height - 16.0,
+}
+
 // In degrees, from the straight way between two stops.
 const headings: List<F64> = [-90.0, -70.0, -50.0, -30.0, -10.0, 10.0, 30.0, 50.0, 70.0, 90.0]
+
+// How far a curve holds its heading, as a fraction of the way between its stops.
+const sweeps: List<F64> = [0.15, 0.45]
 
 // The first washer, each crossing, the last dryer and the roost.
 fn stops(plan: FloorPlan, migration: Migration) -> List<Point> {
@@ -34,7 +51,7 @@ pub fn draw(plan: FloorPlan, migration: Migration, washed: [Specimen]) -> Html {
 
   points = stops(plan, migration)
   var obstacles = plan.landmarks()
-  legs = find_legs(points, obstacles)
+  legs = find_legs(points, plan)
   for i, leg in legs {
     // There's one more leg than there are loads, since the sock makes the last on its own.
     specimen = washed.get(i)
@@ -70,11 +87,12 @@ pub fn badge(at: Point, specimen: Specimen) -> Html {
 }
 
 // Joins each stop to the next by whichever curve hides least of the map and of the legs before it.
-fn find_legs(points: [Point], obstacles: [Area]) -> List<List<Point>> {
+fn find_legs(points: [Point], plan: FloorPlan) -> List<List<Point>> {
+  (names, obstacles) = (plan.names(), plan.landmarks())
   var legs = List<List<Point>>()
   for i in 1..points.size {
     drawn = legs.flat_map(leg => leg)
-    curves = curves_between(points[i - 1], points[i])
+    curves = least_harmful(curves_between(points[i - 1], points[i]), names)
     legs.push(curves.min_by(curve => nuisance(curve, obstacles, drawn)) else panic("no curves"))
   }
 
@@ -83,35 +101,65 @@ fn find_legs(points: [Point], obstacles: [Area]) -> List<List<Point>> {
 
 // Returns a curve for each way of heading out from one stop and in to the other.
 fn curves_between(from: Point, to: Point) -> List<List<Point>> {
-  headings.flat_map(out => headings.map(back => {
-    curve = geometry.bezier([from, pull(from, to, out), pull(to, from, back), to], steps_per_leg)
+  var curves = List<List<Point>>()
+  for near in pulls(from, to) {
+    for far in pulls(to, from) {
+      curve = geometry.bezier([from, near, far, to], steps_per_leg)
 
-    // It stops short of the picture at each end.
-    curve.filter(step => step.distance(from) > 24.0 and step.distance(to) > 28.0)
+      // It stops short of the picture at each end.
+      curves.push(curve.filter(step => step.distance(from) > 24.0 and step.distance(to) > 28.0))
+    }
+  }
+
+  curves
+}
+
+// Returns the control points that make a curve leave `from` on each heading, tightly or widely.
+fn pulls(from: Point, to: Point) -> List<Point> {
+  sweeps.flat_map(sweep => headings.map(heading => {
+    reach = 50.0 + sweep * from.distance(to)
+    angle = (to.y - from.y).atan2(to.x - from.x) + heading.to_radians()
+    from.moved(reach * angle.cos(), reach * angle.sin())
   }))
 }
 
-// Returns the control point that makes a curve leave `from` on this heading.
-fn pull(from: Point, to: Point, heading: F64) -> Point {
-  reach = 50.0 + 0.3 * from.distance(to)
-  angle = (to.y - from.y).atan2(to.x - from.x) + heading.to_radians()
-  from.moved(reach * angle.cos(), reach * angle.sin())
+// Keeps the curves that stay indoors and touch none of `names`. A smudged plate is better than no
+// plate, so if there are none, it keeps the ones that come nearest.
+fn least_harmful(curves: [List<Point>], names: [Area]) -> List<List<Point>> {
+  harms = curves.map(curve => {
+    (curve.any(step => not floor.holds(step)), smudges(curve, names))
+  })
+
+  least = harms.min()
+  var kept = List<List<Point>>()
+  for i, curve in curves {
+    if harms[i] == least { kept.push(curve) }
+  }
+
+  kept
+}
+
+// Counts the steps of a line where its arrow could ink one of these areas.
+fn smudges(line: [Point], areas: [Area]) -> Int {
+  tip = line[line.size - 1]
+  var count = 0
+  for i in 1..line.size {
+    (from, to) = (line[i - 1], line[i])
+    reach = if to.distance(tip) <= head_length { head_reach } else { line_reach }
+    (middle, margin) = (from.toward(to, 0.5), from.distance(to) / 2.0 + reach + gap)
+    if areas.any(area => area.grown(margin).holds(middle)) { count += 1 }
+  }
+
+  count
 }
 
 // The curve's length, with the parts that are in the way counted many times over.
 fn nuisance(curve: [Point], obstacles: [Area], drawn: [Point]) -> F64 {
-  floor = Area {
-    center: point(room_width / 2.0, room_height / 2.0),
-    width: room_width - 16.0,
-    height: room_height - 16.0,
-  }
-
   var total = 0.0
   for i in 1..curve.size {
     step = curve[i]
     var weight = 1.0
-    if floor.distance(step) > 0.0 { weight += 100.0 }
-    if obstacles.any(area => area.distance(step) == 0.0) { weight += 12.0 }
+    if obstacles.any(area => area.holds(step)) { weight += 12.0 }
     if drawn.any(other => (other.x - step.x).abs() + (other.y - step.y).abs() < 16.0) {
       weight += 5.0
     }
@@ -128,7 +176,7 @@ fn clearest_spot(leg: [Point], obstacles: [Area], other_legs: [Point]) -> Point 
   clearest = middle.max_by(step => {
     gaps =
       obstacles.map(area => area.distance(step)) + other_legs.map(other => other.distance(step))
-    gaps.min_by(gap => gap) else panic("the map is empty")
+    gaps.min_by(each => each) else panic("the map is empty")
   })
 
   clearest else panic("the leg is empty")
@@ -136,8 +184,8 @@ fn clearest_spot(leg: [Point], obstacles: [Area], other_legs: [Point]) -> Point 
 
 fn arrow(leg: [Point], is_dotted: Bool) -> Html {
   (before, tip) = (leg[leg.size - 3], leg[leg.size - 1])
-  neck = tip.toward(before, 13.0 / tip.distance(before))
-  head = "M{tip}L{neck.aside(tip, 5.5)}L{neck.aside(tip, -5.5)}Z"
+  neck = tip.toward(before, head_length / tip.distance(before))
+  head = "M{tip}L{neck.aside(tip, head_reach)}L{neck.aside(tip, -head_reach)}Z"
   thickness = if is_dotted { 4.0 } else { 2.4 }
   dashes: Literal = if is_dotted { "0.1 7" } else { "none" }
   """

@@ -20,4 +20,4 @@ check() {
 }
 
 check "392933919 18153251"
-check "1177894975 23801483" --answer
+check "726442191 23777905" --answer
