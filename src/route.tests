@@ -1,3 +1,4 @@
+import ./specimens
 import ./survey
 
 test "the route stays indoors, and each leg runs from its stop to the next" {
@@ -24,4 +25,28 @@ test "no arrow strikes out the letter of Basket D, in seed 15725" {
 test "no arrow strikes out the number of Washer 8, in seed 20675" {
   number = survey.of_seed(20_675).plan.washers[7].moved(0.0, 3.0)
   expect lines_for(20_675).all(line => line.all(step => step.distance(number) > 8.0))
+}
+
+// Where the arrows' numbers are drawn, in the order of the legs.
+fn discs_for(seed: Int) -> List<Point> {
+  surveyed = survey.of_seed(seed)
+  drawn = draw(surveyed.plan, surveyed.migration, specimens.in_wash_order(surveyed.specimens))
+  drawn.text().split_text("translate(").filter_map(group => {
+    (origin, contents) = group.cut_text(")'>\n")
+    if not (try contents).starts_with("<circle") { return none }
+    (x, y) = origin.cut(' ')
+    point(try x.to_float(), try (try y).to_float())
+  })
+}
+
+test "on these crowded maps, each number is on its own arrow and no other" {
+  seed = each(14, 15, 17, 25, 28, 12_663, 14_523, 30_756)
+  (discs, lines) = (discs_for(seed), lines_for(seed))
+  expect discs.size == 8
+  for i, disc in discs {
+    expect discs[..i].all(other => other.distance(disc) > 2.0 * badge_radius)
+    for j, line in lines {
+      expect line.any(step => step.distance(disc) < badge_radius + 2.0) == (i == j)
+    }
+  }
 }
