@@ -9,7 +9,7 @@ from collections import namedtuple
 from plates import (MM, classed, contrast, corners, gray, is_clear_of, is_inside, length, lettering_box,
                     nearest, plate, points, position, tagged, words)
 
-CROWDED = [2846, 15725, 20675]  # maps with little room for their arrows and numbers
+CROWDED = [2846, 12663, 14523, 15725, 20675, 30756]  # maps with little room for their arrows and numbers
 SEEDS = [*range(150), *CROWDED, -1, -2**63, 2**63 - 1]
 
 Habitat = namedtuple("Habitat", "name outline cover place_picture cover_picture")
@@ -250,12 +250,17 @@ def check_badges(answer, legs, specimens):
         assert tagged(badge, "circle")[0].get("fill") == specimen["color"]
         assert min(math.dist(position(badge), step) for step in leg) < 0.2
 
-    # Discs can touch where the map is crowded, but none may hide a machine's or a load's number.
-    for badge in badges:
-        for number in tagged(find_map(answer), "text"):
-            if re.fullmatch(r"\d", number.text) and number not in badge:
-                x, baseline = position(number)
-                assert math.dist(position(badge), (x, baseline - 5)) >= length(badge[0], "r") + 6
+    # A disc on a second arrow could belong to either. Nor may it hide a head, a name or a number.
+    drawn = find_map(answer)
+    arrows, names = read_arrows(drawn), read_names(drawn)
+    for specimen, leg, own in zip(specimens, legs, arrows):
+        [badge] = [badge for badge in badges if words(badge) == [specimen["number"]]]
+        center, radius = position(badge), length(badge[0], "r")
+        others = [spot for arrow in arrows if arrow is not own for spot in arrow]
+        assert min(math.dist(center, spot) for spot in others) >= radius + 2, "a disc is on two arrows"
+        assert math.dist(center, leg[-1]) >= radius + 10, "a disc hides its own arrow's head"
+        assert all(is_clear_of(box, [center], radius + 2) for box in names), "a disc hides a name"
+        assert all(math.dist(center, position(other)) >= 2 * radius + 2 for other in badges if other is not badge)
 
 
 def check_route(answer, specimens, crossings, undisturbed):
