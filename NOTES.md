@@ -26,8 +26,9 @@
 - The soap machine is on every map, against the back wall. The other seven hiding places vary.
 - Plate II's arrows join the crossings, from the first washer to the last dryer. The machines in
   between are in its table, and each washer's porthole shows the shade of its wash.
-- Arrows keep off the name of each basket and table, and the number of each machine. Where the map
-  is crowded, one may cross a picture or another caption, or run under another arrow's number.
+- Arrows and their numbers keep off the name of each basket and table, the number of each machine,
+  and the other arrows' numbers. They may cross a picture or another caption. If a map ever leaves
+  no such way, plate II is still drawn, with the overlap.
 - A new release may mend how a plate is drawn. It keeps each seed's specimens, map and roost, so its
   plate II still answers an old plate I.
 - `--out` replaces a file that's already there, and doesn't make a missing folder.

@@ -19,6 +19,9 @@ const head_length = 13.0
 // The blank that's left around anything that has to be read.
 const gap = 2.0
 
+// From a number's middle to the points of another leg, allowing for the ink between two of them.
+const disc_to_other_leg = badge_radius + gap + head_reach + 2.5
+
 const floor = Area {
   center: point(room_width / 2.0, room_height / 2.0),
   width: room_width - 16.0,
@@ -30,6 +33,10 @@ const headings: List<F64> = [-90.0, -70.0, -50.0, -30.0, -10.0, 10.0, 30.0, 50.0
 
 // How far a curve holds its heading, as a fraction of the way between its stops.
 const sweeps: List<F64> = [0.15, 0.45]
+
+// An arrow, and the spot on it for its load's number. The sock makes the last leg on its own, so
+// that one has no number.
+data Leg { line: List<Point>, disc: Point? = none }
 
 // The first washer, each crossing, the last dryer and the roost.
 fn stops(plan: FloorPlan, migration: Migration) -> List<Point> {
@@ -50,17 +57,9 @@ pub fn draw(plan: FloorPlan, migration: Migration, washed: [Specimen]) -> Html {
   }
 
   points = stops(plan, migration)
-  var obstacles = plan.landmarks()
-  legs = find_legs(points, plan)
-  for i, leg in legs {
-    // There's one more leg than there are loads, since the sock makes the last on its own.
-    specimen = washed.get(i)
-    under.push(arrow(leg, is_dotted: specimen is none))
-    if specimen is some(carrier) {
-      at = clearest_spot(leg, obstacles, (legs[..i] + legs[i + 1..]).flat_map(other => other))
-      obstacles.push(Area { center: at, width: 2.0 * badge_radius, height: 2.0 * badge_radius })
-      over.push(badge(at, carrier))
-    }
+  for i, leg in find_legs(points, plan) {
+    under.push(arrow(leg.line, is_dotted: leg.disc is none))
+    if leg.disc is some(at) { over.push(badge(at, washed[i])) }
   }
 
   for machine in [points[0], points[points.size - 2]] {
@@ -86,18 +85,51 @@ pub fn badge(at: Point, specimen: Specimen) -> Html {
   ink.placed(at, [disc, ink.label(point(0.0, 5.5), "{specimen.number}", 16.0, :bold, :middle)])
 }
 
-// Joins each stop to the next by whichever curve hides least of the map and of the legs before it.
-fn find_legs(points: [Point], plan: FloorPlan) -> List<List<Point>> {
-  (names, obstacles) = (plan.names(), plan.landmarks())
-  var legs = List<List<Point>>()
-  for i in 1..points.size {
-    drawn = legs.flat_map(leg => leg)
-    curves = least_harmful(curves_between(points[i - 1], points[i]), names)
-    legs.push(curves.min_by(curve => nuisance(curve, obstacles, drawn)) else panic("no curves"))
+// Joins each stop to the next by whichever curve hides least of the map and of the other legs. The
+// short legs go first, as they have the fewest places for a number, and the rest keep off those.
+fn find_legs(points: [Point], plan: FloorPlan) -> List<Leg> {
+  var names = plan.names(), obstacles = plan.landmarks(), drawn = List<Point>()
+  var legs = List.filled(points.size - 1, Leg { line: [] })
+  for i in List.filled_by(legs.size, n => n).sorted_by(n => points[n].distance(points[n + 1])) {
+    curves = least_harmful(curves_between(points[i], points[i + 1]), names)
+      .map(curve => (nuisance(curve, obstacles, drawn), curve))
+      .sorted_by(scored => scored.0)
+      .map(scored => scored.1)
+    legs[i] = if i == legs.size - 1 {
+      Leg { line: curves[0] }
+    } else {
+      numbered(curves, names, obstacles, drawn)
+    }
+
+    drawn.extend(legs[i].line)
+    if legs[i].disc is some(center) {
+      disc = Area { center, width: 2.0 * badge_radius, height: 2.0 * badge_radius }
+      names.push(disc)
+      obstacles.push(disc)
+    }
   }
 
   legs
 }
+
+// Takes the first curve that has room for a number, or if none has, the very first.
+fn numbered(curves: [List<Point>], names: [Area], obstacles: [Area], drawn: [Point]) -> Leg {
+  for line in curves {
+    spots = middle_of(line).filter(spot => {
+      spot.distance(line[line.size - 1]) > badge_radius + head_length
+        and names.all(name => name.distance(spot) > badge_radius + gap + 1.0)
+        and drawn.all(step => step.distance(spot) > disc_to_other_leg)
+    })
+
+    if not spots.is_empty() {
+      return Leg { line, disc: clearest_spot(spots, obstacles, drawn) }
+    }
+  }
+
+  Leg { line: curves[0], disc: clearest_spot(middle_of(curves[0]), obstacles, drawn) }
+}
+
+fn middle_of(line: [Point]) -> [Point] { line[line.size / 5..line.size - line.size / 4] }
 
 // Returns a curve for each way of heading out from one stop and in to the other.
 fn curves_between(from: Point, to: Point) -> List<List<Point>> {
@@ -170,10 +202,9 @@ fn nuisance(curve: [Point], obstacles: [Area], drawn: [Point]) -> F64 {
   total
 }
 
-// Returns the spot along the middle of a leg that's farthest from everything else.
-fn clearest_spot(leg: [Point], obstacles: [Area], other_legs: [Point]) -> Point {
-  middle = leg[leg.size / 5..leg.size - leg.size / 4]
-  clearest = middle.max_by(step => {
+// Returns the spot that's farthest from everything else.
+fn clearest_spot(spots: [Point], obstacles: [Area], other_legs: [Point]) -> Point {
+  clearest = spots.max_by(step => {
     gaps =
       obstacles.map(area => area.distance(step)) + other_legs.map(other => other.distance(step))
     gaps.min_by(each => each) else panic("the map is empty")
