@@ -50,3 +50,8 @@ test "on these crowded maps, each number is on its own arrow and no other" {
     }
   }
 }
+
+test "the first load's number isn't black on the darkest shade" {
+  first = specimens.in_wash_order(survey.of_seed(7).specimens)[0]
+  expect not badge(point(0.0, 0.0), first).text().contains("fill='{ink.black}'")
+}
