@@ -301,6 +301,15 @@ def check_itinerary(answer, specimens, shades, crossings):
     assert [disc.get("fill") for disc in tagged(table, "circle")] == [s["color"] for s in specimens]
 
 
+def check_numbers_in_gray(answer):
+    """Each number stands out from its disc or porthole, as far as render.py asks of plate I's labels."""
+    discs = [group for group in tagged(answer, "g") if group.findall("{*}circle")]
+    assert len(discs) == 16
+    for *shapes, number in [*discs, *read_machines(answer).values()]:
+        ground = [shape for shape in shapes if shape.get("fill") != "none"][-1]
+        assert abs(gray(number.get("fill")) - gray(ground.get("fill"))) >= 96, "a number is faint in gray"
+
+
 def check_story(answer, undisturbed, habitat):
     _, title, subtitle, *rest = words(answer)
     assert title == habitat.cover.upper() and f"Taken alive {habitat.cover.lower()}." in rest
@@ -329,6 +338,7 @@ def check(seed):
     check_story(answer, undisturbed, habitats[undisturbed])
     check_route(answer, specimens, crossings, undisturbed)
     check_itinerary(answer, specimens, shades, crossings)
+    check_numbers_in_gray(answer)
     check_life_size(answer)
     return habitats[undisturbed].cover
 
