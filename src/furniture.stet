@@ -20,15 +20,15 @@ fn disc(x: Int, y: Int, radius: Int) -> Text {
 // A shadow of hatching on the floor at this height.
 fn footing(y: Int) -> Html { stroke("M-27 {y}h56M-20 {y + 2}h44M-10 {y + 4}h26", 0.45) }
 
-// `glass` is the color that shows in the porthole.
-pub fn washer(number: Int, glass: Str) -> Html {
+// `glass` is the color that shows in the porthole, and `lettering` that of the number on it.
+pub fn washer(number: Int, glass: Str, lettering: Str = ink.black) -> Html {
   Html.join([
     shape("M-19-24l4-6h31l3 6z", steel),
     shape("M-19-24h38v48h-38zM-16 24v3h5v-3M11 24v3h5v-3", enamel),
     stroke("M-19-15h38M-15-19.5h10{disc(12, -20, 2)}{disc(5, -20, 2)}M13 21h3", 0.7),
     shape(disc(0, 3, 15), steel),
     shape(disc(0, 3, 11), glass, 0.7),
-    label(point(0.0, 8.0), "{number}", 15.0, :bold, :middle),
+    label(point(0.0, 8.0), "{number}", 15.0, :bold, :middle, lettering),
   ])
 }
 

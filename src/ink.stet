@@ -26,10 +26,11 @@ pub fn label(
   size: F64,
   face: Face = :roman,
   anchor: Anchor = :start,
+  color: Str = black,
 ) -> Html {
   shown = if face is :capitals { words.upper_ascii() } else { Text(words) }
   """
-    <text x='{at.x.round_to(1)}' y='{at.y.round_to(1)}' font-size='{size}' font-style='{face.style}' font-weight='{face.weight}' letter-spacing='{face.spacing}' text-anchor='{anchor}' fill='{black}' stroke='none'>{shown}</text>
+    <text x='{at.x.round_to(1)}' y='{at.y.round_to(1)}' font-size='{size}' font-style='{face.style}' font-weight='{face.weight}' letter-spacing='{face.spacing}' text-anchor='{anchor}' fill='{color}' stroke='none'>{shown}</text>
 
     """
 }

@@ -52,7 +52,7 @@ pub fn draw(plan: FloorPlan, migration: Migration, washed: [Specimen]) -> Html {
   for specimen in washed {
     washer = specimen.load.washer
     under.push(ink.placed(plan.washers[washer - 1], [
-      furniture.washer(washer, specimen.shade.color()),
+      furniture.washer(washer, specimen.shade.color(), specimen.shade.lettering()),
     ]))
   }
 
@@ -82,7 +82,9 @@ fn frame(area: Area, thickness: F64) -> Html {
 // A specimen's number on a disc of its shade.
 pub fn badge(at: Point, specimen: Specimen) -> Html {
   disc: Html = "<circle r='{badge_radius}' fill='{specimen.shade.color()}' stroke-width='1.2'/>"
-  ink.placed(at, [disc, ink.label(point(0.0, 5.5), "{specimen.number}", 16.0, :bold, :middle)])
+  lettering = specimen.shade.lettering()
+  number = ink.label(point(0.0, 5.5), "{specimen.number}", 16.0, :bold, :middle, lettering)
+  ink.placed(at, [disc, number])
 }
 
 // Joins each stop to the next by whichever curve hides least of the map and of the other legs. The

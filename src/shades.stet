@@ -1,4 +1,5 @@
 // The pinks that the sock leaves, one for each wash, from the first wash to the last.
+import ./ink
 
 // `specks` is the number of dots of stipple in a square centimetre.
 pub table Shade  | title: Str       | red: u8 | green: u8 | blue: u8 | specks: Size {
@@ -29,6 +30,11 @@ claim every earlier: Shade, later: Shade {
 claim every shade: Shade { Int(shade.red) >= Int(shade.green) + 20 and shade.specks > 0 }
 
 pub fn Shade.color(self) -> Text { "#{@red.hex(2)}{@green.hex(2)}{@blue.hex(2)}" }
+
+// The color for a number that's printed on this shade. Black is lost on the darkest, in gray.
+pub fn Shade.lettering(self) -> Text {
+  if self is :shocking_rose | :raspberry { "#ffffff" } else { ink.black }
+}
 
 expect Shade.shocking_rose.color() == "#e8287a"
 expect Shade.faintest_blush.color() == "#fee6ec"

@@ -20,4 +20,4 @@ check() {
 }
 
 check "392933919 18153251"
-check "3282071068 23777299" --answer
+check "3024505978 23777299" --answer
