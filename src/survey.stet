@@ -42,6 +42,7 @@ const streets: List<Text> = [
 pub fn of_seed(seed: Int) -> Survey {
   claim result.seed == seed and specimens.are_from(result.specimens, result.migration)
   claim solving.show_the_crossings(result.specimens, result.migration.crossings)
+  claim result.migration.loads.all_distinct(load => load.washer)
 
   // The reader is left with one habitat, and it's the only one with the answer's hiding place.
   claim any habitat in result.plan.habitats { identical(habitat, result.roost()) }
