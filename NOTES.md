@@ -9,6 +9,13 @@
   one after its wash and the later one before its own. So each load is sorted at its table before
   the wash and folded there after it, and its notes say both. They give no times, since those would
   give away the order of the washes.
+- **Must the plates work without Times?** The lettering is laid out for Times, or a face with its
+  widths, which the viewer has to supply. In a wider one, such as DejaVu Serif, the three columns of
+  instructions run into each other and some remarks run off the sheet. The cure is to embed a font,
+  or to stretch each line to a set width, and either would change the lettering for everyone.
+- **Should plate II's arrows visit every machine?** They join the crossings, from the first washer
+  to the last dryer. The machines in between are in its table, and each washer's porthole shows the
+  shade of its wash. Visiting them all would take over twice as many arrows on a crowded map.
 
 ## Rules that must always hold
 1. The clues lead to exactly one hiding place, and it's the one that the second plate shows.
@@ -24,12 +31,9 @@
 - Every pink is the sock's, and every load has a washer to itself. Dryers are shared, but the sock
   never changes loads in one.
 - The soap machine is on every map, against the back wall. The other seven hiding places vary.
-- Plate II's arrows join the crossings, from the first washer to the last dryer. The machines in
-  between are in its table, and each washer's porthole shows the shade of its wash.
 - Arrows and their numbers keep off the name of each basket and table, the number of each machine,
   and the other arrows' numbers. They may cross a picture or another caption. If a map ever leaves
   no such way, plate II is still drawn, with the overlap.
 - A new release may mend how a plate is drawn. It keeps each seed's specimens, map and roost, so its
   plate II still answers an old plate I.
 - `--out` replaces a file that's already there, and doesn't make a missing folder.
-- The lettering is laid out for Times, or a face with its widths, which the viewer has to supply.

@@ -8,9 +8,9 @@ all, and you can track it down with a pencil. A second plate reveals its route, 
     tmp/main 7 > puzzle.svg                     # plate I, for seed 7
     tmp/main 7 --answer --out answer.svg        # plate II
 
-The seed is any 64-bit whole number. Both plates are A3 landscape, and the sock is life size when
-they're printed at full size. The exit code is 2 for a wrong command line, and 1 if a plate can't be
-saved.
+The seed is any whole number from -2^63 to 2^63 - 1. Both plates are A3 landscape, and the sock is
+life size when they're printed at full size. The exit code is 2 for a wrong command line, and 1 if a
+plate can't be saved.
 
 ## How to play
 1. Order the specimens from shocking rose to faintest blush, by color or by their specks.
@@ -23,7 +23,8 @@ These hold for every seed that gives a puzzle.
 - There's one specimen of each of the eight shades, and it has the load from that shade's wash. No
   two have as many specks, and every load has a washer to itself.
 - In order of their specks, each specimen shares exactly one basket or table with the next, the
-  earlier load after its wash and the later before its own. The sock changes loads there.
+  earlier load after its wash and the later before its own. The sock changes loads there. A load
+  uses its table both before and after, and that its notes say so is only tested.
 - Each basket and table has exactly one habitat, and no two habitats have the same hiding place. One
   of those is behind the soap machine. The floor plan has eight washers and six dryers.
 - A reader who strikes off the shared places is left with exactly one habitat, and so one hiding
@@ -39,11 +40,14 @@ The proofs stop at the survey, which is the data that both plates are drawn from
 about where things stand on the map, or about the SVG.
 
 ## What's only tested
-- **That the plates show the survey faithfully.** For 154 seeds, test/solve.py solves plate I from
+- **That the plates show the survey faithfully.** For 159 seeds, test/solve.py solves plate I from
   its printed specks, notes and borders. It checks the specks' size and contrast, the order of the
   scale, and that every machine is on the map. It then compares plate II with its own answer: both
   ends of each arrow and the number on it, the frames, the portholes, the table and the lines that
   name the roost. It also measures the sock.
+- **That plate II's route can be read.** For the same seeds, no arrow or disc touches a basket's or
+  table's name or a machine's number, each disc is on one arrow only, and each number stands out in
+  gray. That goes by the SVG's shapes and colors.
 - **That plate I can be read in gray.** For five seeds, test/render.py has Chromium draw it. It
   counts the specks in each square from the pixels, and checks that no label is faint, covered, off
   the plate or run into another. Plate II's pixels aren't checked, and nor is a real printer.
@@ -53,9 +57,9 @@ about where things stand on the map, or about the SVG.
   as often.
 - That a habitat's basket or table and its hiding place stand inside it, clear of its borders, and
   that the soap machine is against the back wall.
-- **That a seed keeps its plates from one release to the next.** src/survey.tests pins the
-  specimens, the map and the roost of 400 seeds, and test/reprint.sh pins both plates of 102, byte
-  for byte.
+- **That a seed keeps its puzzle from one release to the next.** src/survey.tests pins the
+  specimens, the map and the roost of 400 seeds. test/reprint.sh pins both plates of 102, byte for
+  byte, so that they're never redrawn by accident.
 
 `stet prove --thorough` checks the proofs, and `stet test --thorough --scripts` runs the tests. The
 scripts need python3. test/render.py is skipped without Chromium, and needs Times or a face with its

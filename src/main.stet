@@ -6,7 +6,7 @@ import ./survey
 
 // Draws a field guide plate of an invented launderette, as an SVG, with a red sock to track down.
 data Options {
-  seed: Int,       // any whole number; the same one always gives the same plates
+  seed: Int,       // a signed 64-bit number; the same one always gives the same plates
   answer: Bool,    // draw the second plate, which reveals the route and the sock
   out: cli.File?,  // save the plate here, and don't print it
 }
