@@ -40,7 +40,7 @@ The proofs stop at the survey, which is the data that both plates are drawn from
 about where things stand on the map, or about the SVG.
 
 ## What's only tested
-- **That the plates show the survey faithfully.** For 159 seeds, test/solve.py solves plate I from
+- **That the plates show the survey faithfully.** For 160 seeds, test/solve.py solves plate I from
   its printed specks, notes and borders. It checks the specks' size and contrast, the order of the
   scale, and that every machine is on the map. It then compares plate II with its own answer: both
   ends of each arrow and the number on it, the frames, the portholes, the table and the lines that

@@ -31,8 +31,11 @@ const floor = Area {
 // In degrees, from the straight way between two stops.
 const headings: List<F64> = [-90.0, -70.0, -50.0, -30.0, -10.0, 10.0, 30.0, 50.0, 70.0, 90.0]
 
-// How far a curve holds its heading, as a fraction of the way between its stops.
-const sweeps: List<F64> = [0.15, 0.45]
+// How far a curve holds its heading, as a fraction of the way between its stops. The fine ones
+// make six times as many curves, so they're only tried where the usual ones find no way
+// through.
+const usual_sweeps: List<F64> = [0.15, 0.45]
+const fine_sweeps: List<F64> = [0.05, 0.15, 0.25, 0.35, 0.45]
 
 // An arrow, and the spot on it for its load's number. The sock makes the last leg on its own, so
 // that one has no number.
@@ -93,7 +96,7 @@ fn find_legs(points: [Point], plan: FloorPlan) -> List<Leg> {
   var names = plan.names(), obstacles = plan.landmarks(), drawn = List<Point>()
   var legs = List.filled(points.size - 1, Leg { line: [] })
   for i in List.filled_by(legs.size, n => n).sorted_by(n => points[n].distance(points[n + 1])) {
-    curves = least_harmful(curves_between(points[i], points[i + 1]), names)
+    curves = ways_between(points[i], points[i + 1], names)
       .map(curve => (nuisance(curve, obstacles, drawn), curve))
       .sorted_by(scored => scored.0)
       .map(scored => scored.1)
@@ -133,11 +136,17 @@ fn numbered(curves: [List<Point>], names: [Area], obstacles: [Area], drawn: [Poi
 
 fn middle_of(line: [Point]) -> [Point] { line[line.size / 5..line.size - line.size / 4] }
 
+fn ways_between(from: Point, to: Point, names: [Area]) -> List<List<Point>> {
+  usual = least_harmful(curves_between(from, to, usual_sweeps), names)
+  if smudges(usual[0], names) == 0 { return usual }
+  least_harmful(curves_between(from, to, fine_sweeps), names)
+}
+
 // Returns a curve for each way of heading out from one stop and in to the other.
-fn curves_between(from: Point, to: Point) -> List<List<Point>> {
+fn curves_between(from: Point, to: Point, sweeps: [F64]) -> List<List<Point>> {
   var curves = List<List<Point>>()
-  for near in pulls(from, to) {
-    for far in pulls(to, from) {
+  for near in pulls(from, to, sweeps) {
+    for far in pulls(to, from, sweeps) {
       curve = geometry.bezier([from, near, far, to], steps_per_leg)
 
       // It stops short of the picture at each end.
@@ -149,7 +158,7 @@ fn curves_between(from: Point, to: Point) -> List<List<Point>> {
 }
 
 // Returns the control points that make a curve leave `from` on each heading, tightly or widely.
-fn pulls(from: Point, to: Point) -> List<Point> {
+fn pulls(from: Point, to: Point, sweeps: [F64]) -> List<Point> {
   sweeps.flat_map(sweep => headings.map(heading => {
     reach = 50.0 + sweep * from.distance(to)
     angle = (to.y - from.y).atan2(to.x - from.x) + heading.to_radians()

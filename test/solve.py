@@ -9,7 +9,7 @@ from collections import namedtuple
 from plates import (MM, classed, contrast, corners, gray, is_clear_of, is_inside, length, lettering_box,
                     nearest, plate, points, position, tagged, words)
 
-CROWDED = [2846, 12663, 14523, 15725, 20675, 30756]  # maps with little room for their arrows and numbers
+CROWDED = [1505, 2846, 12663, 14523, 15725, 20675, 30756]  # maps with little room for the route
 SEEDS = [*range(150), *CROWDED, -1, -2**63, 2**63 - 1]
 
 Habitat = namedtuple("Habitat", "name outline cover place_picture cover_picture")
