@@ -16,6 +16,8 @@ import sys
 from plates import MM, classed, plate, position, printed, tagged
 
 SEEDS = [0, 1, 7, 2846, -2**63]
+FACES = ["Times New Roman", "DejaVu Serif"]
+CASES = [(seed, FACES[0]) for seed in SEEDS] + [(2027, FACES[1])]
 ZOOM = 3  # pixels to a unit, which is about 300 to the inch
 
 # For each plate, this reports the gray pixels of the squares that it's asked for, and how much of
@@ -127,6 +129,13 @@ def inside_frame(quadrat):
     return [x + 1, y + 1, 10 * MM - 2, 10 * MM - 2]
 
 
+def set_in(face, svg):
+    """The plate as it's shown by a viewer that has only this face."""
+    source, count = re.subn(r"font-family='[^']*'", f"font-family='{face}'", svg.decode())
+    assert count == 1
+    return source
+
+
 def skip(reason):
     with open(os.environ["SKIP_FILE"], "w") as note:
         note.write(reason)
@@ -134,12 +143,12 @@ def skip(reason):
 
 
 browser = shutil.which("chromium") or shutil.which("google-chrome") or skip("it needs Chromium")
-quadrats = {seed: classed(plate(str(seed)), "quadrat") for seed in SEEDS}
-requests = [{"source": printed(str(seed)).decode(), "squares": list(map(inside_frame, quadrats[seed]))}
-            for seed in SEEDS]
+quadrats = {seed: classed(plate(str(seed)), "quadrat") for seed, _ in CASES}
+requests = [{"source": set_in(face, printed(str(seed))), "squares": list(map(inside_frame, quadrats[seed]))}
+            for seed, face in CASES]
 reports = look_at(browser, requests)
-assert len(reports) == len(SEEDS)
-for seed, report in zip(SEEDS, reports):
-    print(f"seed {seed}")
+assert len(reports) == len(CASES)
+for (seed, face), report in zip(CASES, reports):
+    print(f"seed {seed}, in {face}")
     check_shades(quadrats[seed], report["squares"])
     check_labels(report["labels"])
