@@ -51,6 +51,11 @@ def classed(node, name):
     return node.findall(f".//*[@class='{name}']")
 
 
+def find_map(sheet):
+    [drawn] = [group for group in sheet if classed(group, "habitat")]
+    return drawn
+
+
 def words(node):
     return [text.text for text in tagged(node, "text")]
 

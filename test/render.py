@@ -1,7 +1,7 @@
 #!/usr/bin/env python3
-"""Looks at plate I as Chromium draws it, in gray. Markup can be right and still not show, because
-it's transparent, covered or off the page, so this goes by the pixels. Like the plates, it needs
-Times or a face with its widths."""
+"""Looks at both plates as Chromium draws them, in gray, in Times and in DejaVu Serif. Markup can be
+right and still not show, because it's transparent, covered or off the page, so this goes by the
+pixels, and by the room that the browser gives each label."""
 import html
 import itertools
 import json
@@ -12,16 +12,20 @@ import shutil
 import statistics
 import subprocess
 import sys
+from concurrent.futures import ThreadPoolExecutor
 
-from plates import MM, classed, plate, position, printed, tagged
+from plates import MM, classed, find_map, is_inside, plate, points, position, printed, tagged
 
-SEEDS = [0, 1, 7, 2846, -2**63]
 FACES = ["Times New Roman", "DejaVu Serif"]
-CASES = [(seed, FACES[0]) for seed in SEEDS] + [(2027, FACES[1])]
+
+# The command lines whose pixels are looked at, and more whose labels are only measured.
+DRAWN = [[str(seed)] for seed in [0, 1, 7, 2027, 2846, -2**63]]
+MEASURED = [[str(seed), *option] for seed in [*range(30), -2**63] for option in [[], ["--answer"]]]
 ZOOM = 3  # pixels to a unit, which is about 300 to the inch
 
-# For each plate, this reports the gray pixels of the squares that it's asked for, and how much of
-# each label shows. A label's pixels are those that it would ink on a blank page.
+# For each plate, this reports each label's box. For one that's drawn, it adds the gray pixels of the
+# squares that it's asked for, and how much of each label shows. A label's pixels are those that it
+# would ink on a blank page.
 PAGE = """<!doctype html><meta charset=utf-8><body><script>
 const [plates, zoom] = %s;
 
@@ -46,20 +50,29 @@ function without(svg, selector) {
   return copy;
 }
 
-async function look({source, squares}) {
+function measure(svg) {
+  const shown = document.body.appendChild(svg.cloneNode(true));
+  shown.setAttribute("style", "position: absolute; left: 0; top: 0; width: 1680px; height: 1188px");
+  const labels = [...shown.querySelectorAll("text")].map(text => {
+    const {x, y, width, height} = text.getBoundingClientRect();
+    return {words: text.textContent, box: [x, y, width, height]};
+  });
+  shown.remove();
+  return labels;
+}
+
+async function look({source, squares, is_drawn}) {
   const svg = new DOMParser().parseFromString(source, "image/svg+xml").documentElement;
+  const labels = measure(svg);
+  if (!is_drawn) return {labels};
+
   const [whole, ground, lettering] = [
     await draw(svg), await draw(without(svg, "text")), await draw(without(svg, "path, rect, circle"))];
-
-  svg.setAttribute("style", "position: absolute; left: 0; top: 0; width: 1680px; height: 1188px");
-  document.body.append(svg);
-  const labels = [...svg.querySelectorAll("text")].map(text => {
-    const {x, y, width, height} = text.getBoundingClientRect(), box = [x, y, width, height];
-    const [seen, behind] = [whole(...box), ground(...box)];
-    const inked = lettering(...box).flatMap((level, i) => level < 64 ? [behind[i] - seen[i]] : []);
-    return {words: text.textContent, box, inked: inked.length, clear: inked.filter(step => step >= 96).length};
-  });
-  svg.remove();
+  for (const label of labels) {
+    const [seen, behind] = [whole(...label.box), ground(...label.box)];
+    const inked = lettering(...label.box).flatMap((level, i) => level < 64 ? [behind[i] - seen[i]] : []);
+    Object.assign(label, {inked: inked.length, clear: inked.filter(step => step >= 96).length});
+  }
   return {labels, squares: squares.map(box => whole(...box))};
 }
 
@@ -71,14 +84,15 @@ async function look({source, squares}) {
 })();
 </script>"""
 
-def look_at(browser, requests):
-    with open("look.html", "w", encoding="utf-8") as page:
+
+def look_at(browser, requests, name):
+    with open(f"{name}.html", "w", encoding="utf-8") as page:
         page.write(PAGE % json.dumps([requests, ZOOM]).replace("</", "<\\/"))
 
     # Chromium refuses to start its sandbox as root. The page is our own.
-    flags = ["--headless", "--disable-gpu", "--user-data-dir=profile", "--virtual-time-budget=600000"]
+    flags = ["--headless", "--disable-gpu", f"--user-data-dir={name}", "--virtual-time-budget=600000"]
     flags += ["--no-sandbox"] if os.geteuid() == 0 else []
-    dumped = subprocess.run([browser, *flags, "--dump-dom", "file://" + os.path.abspath("look.html")],
+    dumped = subprocess.run([browser, *flags, "--dump-dom", "file://" + os.path.abspath(f"{name}.html")],
                             check=True, capture_output=True, encoding="utf-8", timeout=300).stdout
     return json.loads(html.unescape(re.search(r"<body><pre>(.*)</pre>", dumped)[1]))
 
@@ -111,17 +125,69 @@ def check_shades(quadrats, squares):
         assert paler >= darker + 15 and 0 < fewer < more, shades
 
 
-def check_labels(labels):
+def check_showing(labels):
     for label in labels:
-        x, y, width, height = label["box"]
-        assert 32 < x and x + width < 1648 and 32 < y and y + height < 1156, f"off the plate: {label}"
         assert label["inked"] >= 50 and label["clear"] >= 0.95 * label["inked"], f"hard to see: {label}"
 
+
+def check_apart(labels):
     # A label's box has blank space above and below its letters, which two lines can share.
     for one, other in itertools.combinations(labels, 2):
         (ax, ay, aw, ah), (bx, by, bw, bh) = one["box"], other["box"]
         across, down = min(ax + aw, bx + bw) - max(ax, bx), min(ay + ah, by + bh) - max(ay, by)
         assert across <= 0 or down < 0.2 * min(ah, bh), f"run together: {one}, {other}"
+
+
+def rooms(sheet):
+    """Yields each label with each outline that it has to stay in: the frame, and its card, its column
+    or its habitat. The sheet's ruled frame is 32 units in."""
+    def box(left, right, top=32, bottom=1156):
+        return [(left, top), (right, top), (right, bottom), (left, bottom)]
+
+    def columns(texts, starts, end):
+        for left, right in zip(starts, [*starts[1:], end]):
+            yield from ((text, box(left, right)) for text in texts if left <= position(text)[0] < right)
+
+    yield from ((text, box(32, 1648)) for text in tagged(sheet, "text"))
+    for card in classed(sheet, "specimen"):
+        x, y = position(card)
+        yield from ((text, box(x, x + 336, y, y + 274)) for text in tagged(card, "text"))
+
+    # The instructions and the itinerary each have a row of headings, and are as wide as the map.
+    drawn = find_map(sheet)
+    left = position(drawn)[0] - 10
+    for group in [group for group in sheet if position(group)[1] > 800 and position(group)[0] == left]:
+        texts = tagged(group, "text")
+        starts = [position(text)[0] for text in texts if text.text.isupper()]
+        assert len(starts) in (3, 5)
+        yield from ((text, box(left, left + 860)) for text in texts)
+        yield from columns([text for text in texts if position(text)[0] in starts], starts, left + 860)
+
+    captions = [*drawn.findall("{*}text"), *(line for cover in classed(drawn, "cover") for line in cover)]
+    for outline in map(points, classed(drawn, "habitat")):
+        yield from ((text, outline) for text in captions if is_inside(position(text), outline))
+
+
+def check_rooms(sheet, labels):
+    """The browser rounds a box outward, by up to a unit and a half."""
+    for text, outline in rooms(sheet):
+        x, y, width, height = labels[text]["box"]
+        slack = 0 if outline[0] == (32, 32) else 1.5
+        ends = itertools.product([x + slack, x + width - slack], [y, y + height])
+        assert all(is_inside(end, outline) for end in ends), f"out of its place: {labels[text]}"
+
+
+def check(sheet, report):
+    texts = tagged(sheet, "text")
+    labels = dict(zip(texts, report["labels"], strict=True))
+    check_rooms(sheet, labels)
+
+    # Plate II paints each washer again, and only the later of its two numbers shows.
+    showing = list({(text.text, position(text)): labels[text] for text in texts}.values())
+    check_apart(showing)
+    if "squares" in report:
+        check_showing(showing)
+        check_shades(classed(sheet, "quadrat"), report["squares"])
 
 
 def inside_frame(quadrat):
@@ -143,12 +209,24 @@ def skip(reason):
 
 
 browser = shutil.which("chromium") or shutil.which("google-chrome") or skip("it needs Chromium")
-quadrats = {seed: classed(plate(str(seed)), "quadrat") for seed, _ in CASES}
-requests = [{"source": set_in(face, printed(str(seed))), "squares": list(map(inside_frame, quadrats[seed]))}
-            for seed, face in CASES]
-reports = look_at(browser, requests)
-assert len(reports) == len(CASES)
-for (seed, face), report in zip(CASES, reports):
-    print(f"seed {seed}, in {face}")
-    check_shades(quadrats[seed], report["squares"])
-    check_labels(report["labels"])
+installed = subprocess.run("fc-list : family", shell=True, capture_output=True, text=True).stdout.split("\n")
+if "DejaVu Serif" not in installed or not {"Times New Roman", "Liberation Serif"} & set(installed):
+    skip("it needs DejaVu Serif, and Times New Roman or Liberation Serif")
+
+cases = [(arguments, printed(*arguments), plate(*arguments)) for arguments in DRAWN + MEASURED]
+
+
+def reports_in(face):
+    requests = [{"source": set_in(face, svg), "is_drawn": i < len(DRAWN),
+                 "squares": list(map(inside_frame, classed(sheet, "quadrat")))}
+                for i, (_, svg, sheet) in enumerate(cases)]
+    return look_at(browser, requests, face.split()[0])
+
+
+for face, reports in zip(FACES, ThreadPoolExecutor().map(reports_in, FACES)):
+    for (arguments, _, sheet), report in zip(cases, reports, strict=True):
+        try:
+            check(sheet, report)
+        except Exception:
+            print(f"{' '.join(arguments)} failed, in {face}")
+            raise

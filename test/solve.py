@@ -6,8 +6,8 @@ import math
 import re
 from collections import namedtuple
 
-from plates import (MM, classed, contrast, corners, gray, is_clear_of, is_inside, length, lettering_box,
-                    nearest, plate, points, position, tagged, words)
+from plates import (MM, classed, contrast, corners, find_map, gray, is_clear_of, is_inside, length,
+                    lettering_box, nearest, plate, points, position, tagged, words)
 
 CROWDED = [1505, 2846, 12663, 14523, 15725, 20675, 30756]  # maps with little room for the route
 SEEDS = [*range(150), *CROWDED, -1, -2**63, 2**63 - 1]
@@ -78,11 +78,6 @@ def check_scale(sheet, specimens):
     names = [nearest(tagged(key, "text"), top).text for top in tops]
     assert names[0] == "Shocking rose" and names[-1] == "Faintest blush" and len(set(names)) == 8
     return names
-
-
-def find_map(sheet):
-    [drawn] = [group for group in sheet if classed(group, "habitat")]
-    return drawn
 
 
 def map_marks(sheet):
