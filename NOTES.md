@@ -24,6 +24,8 @@ None.
   would give away the order of the washes.
 - Plate II's arrows join the crossings, from the first washer to the last dryer, and needn't visit
   every machine. The others are in its table, and each washer's porthole shows the shade of its wash.
+- In Times or in DejaVu Serif, no lettering overlaps other lettering, or leaves its column, its card
+  or the frame. Words stay text, and each plate stays one file.
 - Every pink is the sock's, and every load has a washer to itself. Dryers are shared, but the sock
   never changes loads in one.
 - The soap machine is on every map, against the back wall. The other seven hiding places vary.

@@ -12,6 +12,9 @@ The seed is any whole number from -2^63 to 2^63 - 1. Both plates are A3 landscap
 life size when they're printed at full size. The exit code is 2 for a wrong command line, and 1 if a
 plate can't be saved.
 
+The plates are lettered in Times. A viewer that lacks it narrows its own face to the same widths, so
+long as it obeys SVG's `textLength`, as browsers do.
+
 ## How to play
 1. Order the specimens from shocking rose to faintest blush, by color or by their specks.
 2. Each load shared one basket or table with the next one paler, and the sock changed loads there.
@@ -48,9 +51,12 @@ about where things stand on the map, or about the SVG.
 - **That plate II's route can be read.** For the same seeds, no arrow or disc touches a basket's or
   table's name or a machine's number, each disc is on one arrow only, and each number stands out in
   gray. That goes by the SVG's shapes and colors.
-- **That plate I can be read in gray.** For five seeds, test/render.py has Chromium draw it. It
-  counts the specks in each square from the pixels, and checks that no label is faint, covered, off
-  the plate or run into another. Plate II's pixels aren't checked, and nor is a real printer.
+- **That the lettering keeps its place.** test/render.py has Chromium set both plates of 31 seeds, in
+  Times and in DejaVu Serif. No label may run into another, or leave the frame or its card, column
+  or habitat.
+- **That plate I can be read in gray.** For six seeds, in both faces, it counts the specks in each
+  square from the pixels, and checks that no label is faint or covered. Plate II's pixels aren't
+  checked, and nor is another viewer or a real printer.
 - **That the shades are needed:** without them, the notes fit at least three hiding places. This is
   checked on every call too.
 - That specimen numbers don't follow the shades, and that each basket or table is the answer about
@@ -62,8 +68,8 @@ about where things stand on the map, or about the SVG.
   byte, so that they're never redrawn by accident.
 
 `stet prove --thorough` checks the proofs, and `stet test --thorough --scripts` runs the tests. The
-scripts need python3. test/render.py is skipped without Chromium, and needs Times or a face with its
-widths.
+scripts need python3. test/render.py is skipped without Chromium, DejaVu Serif, and Times New Roman or
+Liberation Serif.
 
 ## Where things are
 In src/, clues.stet and shades.stet have the rules. survey.stet turns a seed into a migration

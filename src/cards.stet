@@ -53,7 +53,7 @@ fn notes(load: clues.Load) -> Html {
 
 test "every remark fits on the two lines at the foot of a card" {
   for remark in specimens.remarks_on(each(specimens.Garment.all)) {
-    expect ink.wrap(remark, width, remark_size).size <= 2
+    expect ink.wrap(remark, width, remark_size, :italic).size <= 2
   }
 }
 

@@ -89,7 +89,7 @@ pub fn FloorPlan.landmarks(self) -> List<Area> {
 pub fn FloorPlan.names(self) -> List<Area> {
   numbers = @washers.map(at => at.moved(0.0, 3.0)) + @dryers.map(at => at.moved(0.0, -4.0))
   @habitats.map(habitat => habitat.place_name_area())
-    + numbers.map(center => Area { center, width: 8.0, height: 12.0 })
+    + numbers.map(center => Area { center, width: 8.0, height: 13.0 })
 }
 
 pub fn Bank.name_area(self) -> Area {
@@ -113,8 +113,8 @@ pub fn Habitat.place_at(self) -> Point {
 }
 
 fn Habitat.place_name_area(self) -> Area {
-  center = @place_at().moved(if @is_cover_left { -69.0 } else { 69.0 }, 3.0)
-  Area { center, width: 68.0, height: 12.0 }
+  center = @place_at().moved(if @is_cover_left { -69.0 } else { 69.0 }, 2.5)
+  Area { center, width: 68.0, height: 13.0 }
 }
 
 pub fn lay_out(edit rng: Rng) -> FloorPlan {

@@ -2,6 +2,7 @@
 import markup
 import unicode/wrapping
 import ./geometry { Point, point }
+import ./times
 
 pub const black = "#2b2420"
 pub const red = "#b5121b"
@@ -11,15 +12,22 @@ pub const paper = "#faf5e8"
 pub const sheet_width = 1680
 pub const sheet_height = 1188
 
-pub table Face | style: Literal | weight: Literal | spacing: Literal {
-  roman        | "normal"       | "normal"        | "0"
-  italic       | "italic"       | "normal"        | "0"
-  bold         | "normal"       | "bold"          | "0"
-  capitals     | "normal"       | "normal"        | "0.11em"
+// `spacing` is what's added after each letter, and `spacing_ems` is the same as a number.
+pub table Face | style: Literal | weight: Literal | spacing: Literal | spacing_ems: F64 {
+  roman        | "normal"       | "normal"        | "0"              | 0.0
+  italic       | "italic"       | "normal"        | "0"              | 0.0
+  bold         | "normal"       | "bold"          | "0"              | 0.0
+  capitals     | "normal"       | "normal"        | "0.11em"         | 0.11
+}
+
+fn Face.cased(self, words: Str) -> Text {
+  if self is :capitals { words.upper_ascii() } else { Text(words) }
 }
 
 pub type Anchor = start | middle | end
 
+// The viewer supplies the font, and may have no Times. So `textLength` has it fit the words to the
+// width that they'd have in Times, and a label takes the same room in any face.
 pub fn label(
   at: Point,
   words: Str,
@@ -28,30 +36,31 @@ pub fn label(
   anchor: Anchor = :start,
   color: Str = black,
 ) -> Html {
-  shown = if face is :capitals { words.upper_ascii() } else { Text(words) }
+  width = text_width(words, size, face)
   """
-    <text x='{at.x.round_to(1)}' y='{at.y.round_to(1)}' font-size='{size}' font-style='{face.style}' font-weight='{face.weight}' letter-spacing='{face.spacing}' text-anchor='{anchor}' fill='{color}' stroke='none'>{shown}</text>
+    <text x='{at.x.round_to(1)}' y='{at.y.round_to(1)}' font-size='{size}' font-style='{face.style}' font-weight='{face.weight}' letter-spacing='{face.spacing}' textLength='{width.round_to(1)}' lengthAdjust='spacingAndGlyphs' text-anchor='{anchor}' fill='{color}' stroke='none'>{face.cased(words)}</text>
 
     """
 }
 
-// A slightly generous estimate for Times, as an SVG can't measure or wrap its own text.
-pub fn text_width(words: Str, size: F64) -> F64 {
+pub fn text_width(words: Str, size: F64, face: Face) -> F64 {
   var ems = 0.0
-  for letter in words.chars {
-    ems += match letter {
-      ' ' | '.' | ',' | '\'' | 'i' | 'j' | 'l' | 't' => 0.28
-      'f' | 'r' | 's' | 'I' | '-' => 0.39
-      'm' | 'w' | 'A'..='Z' => 0.74
-      else => 0.5
+  for letter in face.cased(words).chars {
+    (roman, italic, bold) = times.widths(letter)
+    thousandths = match face {
+      :roman | :capitals => roman
+      :italic => italic
+      :bold => bold
     }
+
+    ems += F64(thousandths) / 1000.0 + face.spacing_ems
   }
 
   ems * size
 }
 
-pub fn wrap(words: Str, width: F64, size: F64) -> List<Text> {
-  wrapping.at_spaces(words, width, word => text_width(word, size))
+pub fn wrap(words: Str, width: F64, size: F64, face: Face) -> List<Text> {
+  wrapping.at_spaces(words, width, word => text_width(word, size, face))
 }
 
 // `at` is on the first line's baseline.
@@ -64,7 +73,7 @@ pub fn paragraph(
   anchor: Anchor = :start,
 ) -> Html {
   var lines = List<Html>()
-  for i, line in wrap(words, width, size) {
+  for i, line in wrap(words, width, size, face) {
     lines.push(label(at.moved(0.0, F64(i) * size * 1.22), line, size, face, anchor))
   }
 
@@ -123,7 +132,8 @@ pub fn sheet(title: Str, parts: [Html]) -> Text {
   file.xml()
 }
 
-expect wrap("one two three", 40.0, 10.0) == ["one two", "three"]
+expect wrap("one two three", 40.0, 10.0, :roman) == ["one two", "three"]
+expect label(point(0.0, 0.0), "Basket C", 17.0, :bold).text().contains("textLength='65.6'")
 expect label(point(0.0, 0.0), "Wash & Go", 10.0, :capitals).text().contains(">WASH &amp; GO<")
 expect curve([point(0.0, 0.0), point(4.0, 0.0), point(4.0, 4.0)]) == "M0 0Q4 0 4 2L4 4"
 expect sheet("A3", []).contains("width='420mm' height='297mm'")

@@ -68,7 +68,7 @@ fn scale() -> Html {
 
 test "the instructions fit above the scale" {
   for (_, instruction) in steps {
-    expect ink.wrap(instruction, column_width, text_size).size <= 6
+    expect ink.wrap(instruction, column_width, text_size, :roman).size <= 6
   }
 }
 

@@ -9,7 +9,7 @@ import ./lattice { room_height, room_width }
 import ./terrain
 
 const caption_size = 14.0
-const caption_width = 94.0
+const caption_width = 90.0
 
 pub fn draw(plan: FloorPlan, seed: Int) -> Html {
   Html.join([
@@ -107,5 +107,5 @@ test "the map numbers eight washers and six dryers, each in its own place" (seed
 }
 
 test "every cover's caption fits on two lines" {
-  expect ink.wrap(each(floor_plan.Cover.all).title, caption_width, caption_size).size <= 2
+  expect ink.wrap(each(floor_plan.Cover.all).title, caption_width, caption_size, :italic).size <= 2
 }

@@ -95,11 +95,12 @@ def is_inside(spot, polygon):
 
 
 def lettering_box(text):
-    """The left, top, right and bottom of a short label's ink. Times averages half an em a letter."""
+    """The left, top, right and bottom of a label's ink, in either face. DejaVu Serif is the taller."""
     (x, baseline), size = position(text), length(text, "font-size")
-    width = 0.5 * size * len(text.text)
+    width = length(text, "textLength")
+    tails = 0.23 if re.search("[fgjpqyJQ,]", text.text) else 0
     left = x - width * {"start": 0, "middle": 0.5, "end": 1}[text.get("text-anchor")]
-    return left, baseline - 0.7 * size, left + width, baseline
+    return left, baseline - 0.76 * size, left + width, baseline + tails * size
 
 
 def is_clear_of(box, spots, gap):

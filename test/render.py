@@ -169,10 +169,11 @@ def rooms(sheet):
 
 
 def check_rooms(sheet, labels):
-    """The browser rounds a box outward, by up to a unit and a half."""
+    """A card's or a column's lines start at its very edge, where an italic's serif overhangs by up to a
+    unit, and the browser rounds its box outward by another."""
     for text, outline in rooms(sheet):
         x, y, width, height = labels[text]["box"]
-        slack = 0 if outline[0] == (32, 32) else 1.5
+        slack = 0 if outline[0] == (32, 32) else 2
         ends = itertools.product([x + slack, x + width - slack], [y, y + height])
         assert all(is_inside(end, outline) for end in ends), f"out of its place: {labels[text]}"
 

@@ -19,5 +19,5 @@ check() {
   fi
 }
 
-check "392933919 18153251"
-check "3024505978 23777299" --answer
+check "777508742 19377008"
+check "765387332 24487716" --answer
