@@ -55,3 +55,21 @@ test "the first load's number isn't black on the darkest shade" {
   first = specimens.in_wash_order(survey.of_seed(7).specimens)[0]
   expect not badge(point(0.0, 0.0), first).text().contains("fill='{ink.black}'")
 }
+
+// The points of each arrow's line, as it's drawn.
+fn inked_for(seed: Int) -> List<List<Point>> {
+  surveyed = survey.of_seed(seed)
+  drawn = draw(surveyed.plan, surveyed.migration, specimens.in_wash_order(surveyed.specimens))
+  drawn.text().split_text("class='leg' d='").list()[1..].map(rest => {
+    numbers = rest.cut('\'').0.split_in(ascii_set("MLQ ")).filter_map(word => word.to_float())
+    numbers.chunks(2).map(pair => point(pair[0], pair[1]))
+  })
+}
+
+test "no arrow crosses out the roost's caption, in seeds 4 and 2027" {
+  seed = each(4, 2027)
+  roost = survey.of_seed(seed).roost()
+  center = roost.cover_at().moved(if roost.is_cover_left { 68.0 } else { -68.0 }, 4.0)
+  caption = Area { center, width: 68.0, height: 28.0 }
+  expect inked_for(seed).all(line => not line.any(step => caption.holds(step)))
+}
