@@ -82,6 +82,12 @@ def points(path):
     return [on_page(path, x, y) for x, y in zip(coordinates[::2], coordinates[1::2])]
 
 
+def strokes(path):
+    """The same points, in a list for each time that the pen is put down."""
+    rest = iter(points(path))
+    return [[next(rest) for _ in numbers(part)[::2]] for part in path.get("d").split("M")[1:]]
+
+
 def corners(rect):
     (x, y), width, height = position(rect), length(rect, "width"), length(rect, "height")
     return [(x, y), (x + width, y), (x + width, y + height), (x, y + height)]

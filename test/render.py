@@ -19,13 +19,14 @@ from plates import MM, classed, find_map, is_inside, plate, points, position, pr
 FACES = ["Times New Roman", "DejaVu Serif"]
 
 # The command lines whose pixels are looked at, and more whose labels are only measured.
-DRAWN = [[str(seed)] for seed in [0, 1, 7, 2027, 2846, -2**63]]
+DRAWN = [*([str(seed)] for seed in [0, 1, 7, 2027, 2846, -2**63]),
+         *([str(seed), "--answer"] for seed in [4, 6, 7, 2027, 4954])]
 MEASURED = [[str(seed), *option] for seed in [*range(30), -2**63] for option in [[], ["--answer"]]]
 ZOOM = 3  # pixels to a unit, which is about 300 to the inch
 
 # For each plate, this reports each label's box. For one that's drawn, it adds the gray pixels of the
-# squares that it's asked for, and how much of each label shows. A label's pixels are those that it
-# would ink on a blank page.
+# squares that it's asked for, how much of each label shows, and how much of it has some other mark
+# behind it or over it. A label's pixels are those that it would ink on a blank page.
 PAGE = """<!doctype html><meta charset=utf-8><body><script>
 const [plates, zoom] = %s;
 
@@ -66,12 +67,19 @@ async function look({source, squares, is_drawn}) {
   const labels = measure(svg);
   if (!is_drawn) return {labels};
 
-  const [whole, ground, lettering] = [
-    await draw(svg), await draw(without(svg, "text")), await draw(without(svg, "path, rect, circle"))];
+  // Some numbers are white, and plate II paints each washer again, number and all.
+  const letters = without(svg, "path, rect, circle"), boxes = labels.map(label => `${label.box}`);
+  letters.querySelectorAll("text").forEach((text, i) =>
+    text.setAttribute("fill", boxes.lastIndexOf(boxes[i]) == i ? "#2b2420" : "none"));
+
+  const [whole, ground, lettering] = [await draw(svg), await draw(without(svg, "text")), await draw(letters)];
   for (const label of labels) {
     const [seen, behind] = [whole(...label.box), ground(...label.box)];
-    const inked = lettering(...label.box).flatMap((level, i) => level < 64 ? [behind[i] - seen[i]] : []);
-    Object.assign(label, {inked: inked.length, clear: inked.filter(step => step >= 96).length});
+    const inked = lettering(...label.box).flatMap((level, i) => level < 64 ? [i] : []);
+    const paper = inked.map(i => behind[i]).sort((a, b) => a - b)[inked.length >> 1];
+    label.inked = inked.length;
+    label.clear = inked.filter(i => Math.abs(behind[i] - seen[i]) >= 96).length;
+    label.struck = inked.filter(i => Math.abs(behind[i] - paper) >= 48).length;
   }
   return {labels, squares: squares.map(box => whole(...box))};
 }
@@ -128,6 +136,7 @@ def check_shades(quadrats, squares):
 def check_showing(labels):
     for label in labels:
         assert label["inked"] >= 50 and label["clear"] >= 0.95 * label["inked"], f"hard to see: {label}"
+        assert label["struck"] == 0, f"struck through: {label}"
 
 
 def check_apart(labels):
@@ -188,7 +197,8 @@ def check(sheet, report):
     check_apart(showing)
     if "squares" in report:
         check_showing(showing)
-        check_shades(classed(sheet, "quadrat"), report["squares"])
+        if classed(sheet, "specimen"):
+            check_shades(classed(sheet, "quadrat"), report["squares"])
 
 
 def inside_frame(quadrat):

@@ -7,10 +7,10 @@ import re
 from collections import namedtuple
 
 from plates import (MM, classed, contrast, corners, find_map, gray, is_clear_of, is_inside, length,
-                    lettering_box, nearest, plate, points, position, tagged, words)
+                    lettering_box, nearest, plate, points, position, strokes, tagged, words)
 
 CROWDED = [1505, 2846, 12663, 14523, 15725, 20675, 30756]  # maps with little room for the route
-SEEDS = [*range(150), *CROWDED, -1, -2**63, 2**63 - 1]
+SEEDS = [*range(150), *CROWDED, 2027, -1, -2**63, 2**63 - 1]
 
 Habitat = namedtuple("Habitat", "name outline cover place_picture cover_picture")
 
@@ -218,43 +218,60 @@ def read_arrows(drawn):
     arrows = []
     for arrow in classed(drawn, "leg"):
         head = points(drawn[list(drawn).index(arrow) + 1])
-        arrows.append([*ink_along(points(arrow)), *ink_along(head + head[:1])])
+        arrows.append([spot for line in [*strokes(arrow), head + head[:1]] for spot in ink_along(line)])
     return arrows
 
 
-def read_names(drawn):
-    """Returns the box around each name or number that a note can send a reader to."""
-    numbers = [text for picture in pictures(drawn) for text in tagged(picture, "text") if len(text.text) == 1]
-    names = [*filter(is_place, tagged(drawn, "text")), *numbers]
-    return {lettering_box(text): text.text for text in names}
+def find_badges(drawn):
+    return [group for group in drawn if group.findall("{*}circle")]
 
 
-def check_names_are_clear(answer):
+def read_lettering(drawn):
+    """Returns the box around every word and number on the map, but for those on the route's discs."""
+    on_discs = [text for badge in find_badges(drawn) for text in tagged(badge, "text")]
+    return {lettering_box(text): text.text for text in tagged(drawn, "text") if text not in on_discs}
+
+
+def check_lettering_is_clear(answer):
     drawn = find_map(answer)
     ink = [spot for arrow in read_arrows(drawn) for spot in arrow]
-    for box, name in read_names(drawn).items():
-        assert is_clear_of(box, ink, 2), f"an arrow runs over {name}"
+    frames = [spot for frame in map(corners, tagged(drawn, "rect")) for spot in ink_along(frame + frame[:1])]
+    for box, wording in read_lettering(drawn).items():
+        assert is_clear_of(box, ink, 2), f"an arrow runs over {wording}"
+        assert is_clear_of(box, frames, 2), f"a frame runs over {wording}"
+
+
+def check_breaks(answer):
+    """An arrow may break off to pass behind words, but the eye has to be able to pick it up again."""
+    drawn = find_map(answer)
+    boxes = read_lettering(drawn)
+    for pieces in map(strokes, classed(drawn, "leg")):
+        assert all(sum(map(math.dist, piece, piece[1:])) >= 1.5 * MM for piece in pieces), "a piece is a speck"
+        for before, after in zip(pieces, pieces[1:]):
+            ends = [before[-1], after[0]]
+            assert math.dist(*ends) <= 10 * MM, "an arrow is out of sight for over a centimetre"
+            assert all(any(not is_clear_of(box, [end], 2 * MM) for box in boxes) for end in ends), "a stray break"
 
 
 def check_badges(answer, legs, specimens):
     """Each ride bears its load's number, on a disc of its shade."""
-    badges = [group for group in find_map(answer) if group.findall("{*}circle")]
+    badges = find_badges(find_map(answer))
     assert len(badges) == len(specimens)
     for specimen, leg in zip(specimens, legs):
         [badge] = [badge for badge in badges if words(badge) == [specimen["number"]]]
         assert tagged(badge, "circle")[0].get("fill") == specimen["color"]
         assert min(math.dist(position(badge), step) for step in leg) < 0.2
 
-    # A disc on a second arrow could belong to either. Nor may it hide a head, a name or a number.
+    # A disc on a second arrow could belong to either. Nor may it hide a head or any lettering.
     drawn = find_map(answer)
-    arrows, names = read_arrows(drawn), read_names(drawn)
+    arrows, boxes = read_arrows(drawn), read_lettering(drawn)
     for specimen, leg, own in zip(specimens, legs, arrows):
         [badge] = [badge for badge in badges if words(badge) == [specimen["number"]]]
         center, radius = position(badge), length(badge[0], "r")
         others = [spot for arrow in arrows if arrow is not own for spot in arrow]
         assert min(math.dist(center, spot) for spot in others) >= radius + 2, "a disc is on two arrows"
         assert math.dist(center, leg[-1]) >= radius + 10, "a disc hides its own arrow's head"
-        assert all(is_clear_of(box, [center], radius + 2) for box in names), "a disc hides a name"
+        assert all(is_clear_of(box, [center], radius + 2) for box in boxes), "a disc hides lettering"
         assert all(math.dist(center, position(other)) >= 2 * radius + 2 for other in badges if other is not badge)
 
 
@@ -266,7 +283,8 @@ def check_route(answer, specimens, crossings, undisturbed):
     stops = [first_washer, *(habitats[place].place_picture for place in crossings), last_dryer, roost]
     legs = check_arrows(answer, stops)
     check_badges(answer, legs, specimens)
-    check_names_are_clear(answer)
+    check_lettering_is_clear(answer)
+    check_breaks(answer)
 
     # An arrow to a crossing or to the roost ends in that habitat, or just short of it.
     for leg, place in zip(legs, crossings + [None, undisturbed]):
