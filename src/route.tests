@@ -40,7 +40,7 @@ fn discs_for(seed: Int) -> List<Point> {
 }
 
 test "on these crowded maps, each number is on its own arrow and no other" {
-  seed = each(14, 15, 17, 25, 28, 12_663, 14_523, 30_756)
+  seed = each(14, 15, 17, 25, 28, 4954, 12_663, 14_523, 30_756)
   (discs, lines) = (discs_for(seed), lines_for(seed))
   expect discs.size == 8
   for i, disc in discs {
