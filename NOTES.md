@@ -29,7 +29,6 @@ None.
 - Every pink is the sock's, and every load has a washer to itself. Dryers are shared, but the sock
   never changes loads in one.
 - The soap machine is on every map, against the back wall. The other seven hiding places vary.
-- Arrows and their numbers keep off the name of each basket and table, the number of each machine,
-  and the other arrows' numbers. They may cross a picture or another caption. If a map ever leaves
-  no such way, plate II is still drawn, with the overlap.
+- No word or number on the map is struck through or covered, in either face. The arrows go around
+  them all, though they may cross a picture.
 - `--out` replaces a file that's already there, and doesn't make a missing folder.

@@ -48,15 +48,15 @@ about where things stand on the map, or about the SVG.
   scale, and that every machine is on the map. It then compares plate II with its own answer: both
   ends of each arrow and the number on it, the frames, the portholes, the table and the lines that
   name the roost. It also measures the sock.
-- **That plate II's route can be read.** For the same seeds, no arrow or disc touches a basket's or
-  table's name or a machine's number, each disc is on one arrow only, and each number stands out in
-  gray. That goes by the SVG's shapes and colors.
+- **That plate II's route can be read.** For the same seeds, no arrow, disc or frame touches a word
+  or a number on the map, each disc is on one arrow only, and each number stands out in gray. That
+  goes by the SVG's shapes and colors.
 - **That the lettering keeps its place.** test/render.py has Chromium set both plates of 31 seeds, in
   Times and in DejaVu Serif. No label may run into another, or leave the frame or its card, column
   or habitat.
-- **That plate I can be read in gray.** For six seeds, in both faces, it counts the specks in each
-  square from the pixels, and checks that no label is faint or covered. Plate II's pixels aren't
-  checked, and nor is another viewer or a real printer.
+- **That both plates can be read in gray.** For eleven plates, in both faces, it checks from the
+  pixels that no label is faint, covered or struck through, and counts the specks in each square. No
+  other viewer is checked, and nor is a real printer.
 - **That the shades are needed:** without them, the notes fit at least three hiding places. This is
   checked on every call too.
 - That specimen numbers don't follow the shades, and that each basket or table is the answer about
@@ -75,3 +75,4 @@ Liberation Serif.
 In src/, clues.stet and shades.stet have the rules. survey.stet turns a seed into a migration
 (inventing), its specimens and a floor plan, and solving.stet proves that a reader can solve it.
 puzzle_plate.stet and answer_plate.stet draw those, with the other modules as their pens.
+route.stet draws the arrows, along ways that pathfinder.stet finds.

@@ -2,7 +2,7 @@
 import markup
 import ./floor_plan { Cover }
 import ./geometry { point }
-import ./ink { label, shape, stroke }
+import ./ink { Label, label, shape, stroke }
 
 const enamel = "#fffdf6"
 const steel = "#c9cfcc"
@@ -81,6 +81,18 @@ pub fn folding_table() -> Html {
   ])
 }
 
+// The word that's painted on a hiding place, if it has one.
+pub fn sign(kind: Cover) -> Label? {
+  (at, words, size) = match kind {
+    :soap_machine => (point(6.0, -8.5), "SOAP", 9.5)
+    :change_machine => (point(0.0, -11.0), "20", 11.0)
+    :lost_property => (point(0.0, 16.5), "LOST", 10.0)
+    else => return none
+  }
+
+  Label { at, words, size, face: :bold, anchor: :middle }
+}
+
 pub fn cover(kind: Cover) -> Html {
   parts: List<Html> = match kind {
     :soap_machine => [
@@ -89,14 +101,12 @@ pub fn cover(kind: Cover) -> Html {
       shape("M-12-22h36v50h-36z", "#bcd6d4"),
       shape("M-9-18h30v12h-30zM-8-1h7v10h-7zM2-1h7v10h-7zM12-1h7v10h-7z", enamel, 0.7),
       shape("M-5 16h22v6h-22z", gloom),
-      label(point(6.0, -8.5), "SOAP", 9.5, :bold, :middle),
       stroke(disc(27, -28, 3) + disc(29, -19, 2), 0.6),
     ]
     :change_machine => [
       shape("M-15 18h30v9h-30z", gloom),
       shape("M-18-22q0-8 8-8h20q8 0 8 8v42h-36zM-18 20v8h4v-8M14 20v8h4v-8", slate),
       shape(disc(0, -15, 9) + "M-8 7h16v4q-8 8-16 0z", straw, 0.8),
-      label(point(0.0, -11.0), "20", 11.0, :bold, :middle),
       stroke("M-8 0h16", 2.0),
       shape("M21 26a4 2 0 1 0 8 0a4 2 0 1 0-8 0", straw, 0.6),
     ]
@@ -121,7 +131,6 @@ pub fn cover(kind: Cover) -> Html {
       shape("M2-2l3-22l10 1l-1 13l8 4l-2 6z", leaf),
       shape("M-22-3h44v31h-44zM-22-3l-8-8l6-2l6 10zM22-3l8 10l-4 3l-4-6z", "#d9bd8d"),
       shape("M-16 6h32v14h-32z", enamel, 0.6),
-      label(point(0.0, 16.5), "LOST", 10.0, :bold, :middle),
     ]
     :mop_bucket => [
       shape("M1 2l19-34l3 2l-19 34z", wood),
@@ -168,5 +177,5 @@ pub fn cover(kind: Cover) -> Html {
     ]
   }
 
-  Html.join([footing(28), Html.join(parts)])
+  Html.join([footing(28), Html.join(parts), sign(kind)?.draw() else Html.join([])])
 }

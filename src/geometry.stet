@@ -29,6 +29,9 @@ pub Point is Shown {
 
 pub data Area { center: Point, width: F64, height: F64 }
 
+// The area that's just this point.
+pub fn Point.area(self) -> Area { Area { center: self, width: 0.0, height: 0.0 } }
+
 pub fn Area.corners(self) -> List<Point> {
   [(-0.5, -0.5), (0.5, -0.5), (0.5, 0.5), (-0.5, 0.5)].map(((across, down)) => {
     @center.moved(across * @width, down * @height)

@@ -1,7 +1,7 @@
 // The pen, the lettering and the paper that both plates share.
 import markup
 import unicode/wrapping
-import ./geometry { Point, point }
+import ./geometry { Area, Point, point }
 import ./times
 
 pub const black = "#2b2420"
@@ -63,21 +63,43 @@ pub fn wrap(words: Str, width: F64, size: F64, face: Face) -> List<Text> {
   wrapping.at_spaces(words, width, word => text_width(word, size, face))
 }
 
+// A label that other marks have to keep off, so it can say where it is as well as draw itself.
+pub data Label { at: Point, words: Text, size: F64, face: Face, anchor: Anchor }
+
+pub fn Label.draw(self) -> Html { label(@at, @words, @size, @face, @anchor) }
+
+// The letters of DejaVu Serif, which is taller than Times, rise 0.76 em and drop 0.23.
+pub fn Label.area(self) -> Area {
+  width = text_width(@words, @size, @face)
+  right = match @anchor {
+    :start => width / 2.0
+    :middle => 0.0
+    :end => -width / 2.0
+  }
+
+  (rise, drop) = (0.76 * @size, 0.23 * @size)
+  Area { center: @at.moved(right, (drop - rise) / 2.0), width, height: rise + drop }
+}
+
 // `at` is on the first line's baseline.
-pub fn paragraph(
+pub fn lines(
   at: Point,
   words: Str,
   width: F64,
   size: F64,
-  face: Face = :roman,
-  anchor: Anchor = :start,
-) -> Html {
-  var lines = List<Html>()
+  face: Face,
+  anchor: Anchor,
+) -> List<Label> {
+  var labels = List<Label>()
   for i, line in wrap(words, width, size, face) {
-    lines.push(label(at.moved(0.0, F64(i) * size * 1.22), line, size, face, anchor))
+    labels.push(Label { at: at.moved(0.0, F64(i) * size * 1.22), words: line, size, face, anchor })
   }
 
-  Html.join(lines)
+  labels
+}
+
+pub fn paragraph(at: Point, words: Str, width: F64, size: F64, face: Face = :roman) -> Html {
+  Html.join(lines(at, words, width, size, face, :start).map(line => line.draw()))
 }
 
 // Strokes SVG path data.

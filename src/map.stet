@@ -1,10 +1,10 @@
 // Draws the map of the launderette, with its origin at the room's top left corner.
 import markup
 import random
-import ./floor_plan { FloorPlan, Habitat }
+import ./floor_plan { Bank, FloorPlan, Habitat }
 import ./furniture
-import ./geometry { point }
-import ./ink { label, placed }
+import ./geometry { Area, point }
+import ./ink { Label, label, placed }
 import ./lattice { room_height, room_width }
 import ./terrain
 
@@ -13,55 +13,82 @@ const caption_width = 90.0
 
 pub fn draw(plan: FloorPlan, seed: Int) -> Html {
   Html.join([
-    terrain.draw(plan, seed),
+    terrain.draw(plan, seed, lettering(plan)),
     machines(plan),
     Html.join(plan.habitats.map(habitat => furnishings(habitat))),
     marginalia(plan),
   ])
 }
 
+// Where every word and number on the floor is.
+pub fn lettering(plan: FloorPlan) -> List<Area> {
+  var labels = plan.banks.map(bank => bank_name(bank))
+  labels.push(uplands_name(plan))
+  for habitat in plan.habitats {
+    labels.push(habitat_name(habitat))
+    labels.append(cover_caption(habitat))
+    if furniture.sign(habitat.cover) is some(sign) {
+      labels.push(Label { ..sign, at: habitat.cover_at().moved(sign.at.x, sign.at.y) })
+    }
+  }
+
+  labels.map(each => each.area()) + plan.names()
+}
+
+fn bank_name(bank: Bank) -> Label {
+  at = bank.name_area().center.moved(0.0, 5.0)
+  Label { at, words: bank.name, size: 15.0, face: :italic, anchor: :middle }
+}
+
+fn uplands_name(plan: FloorPlan) -> Label {
+  at = plan.uplands_name_area().center.moved(0.0, 5.0)
+  Label { at, words: "Dryer Uplands", size: 13.5, face: :capitals, anchor: :middle }
+}
+
+fn habitat_name(habitat: Habitat) -> Label {
+  at = habitat.name_area.center.moved(0.0, 4.5)
+  Label { at, words: habitat.name, size: 12.5, face: :capitals, anchor: :middle }
+}
+
+// Each caption is on the inner side of its picture.
+fn cover_caption(habitat: Habitat) -> List<Label> {
+  (right, anchor) = if habitat.is_cover_left {
+    (34.0, ink.Anchor.start)
+  } else {
+    (-34.0, ink.Anchor.end)
+  }
+
+  at = habitat.cover_at().moved(right, 0.0)
+  ink.lines(at, habitat.cover.title, caption_width, caption_size, :italic, anchor)
+}
+
 fn machines(plan: FloorPlan) -> Html {
   var parts = List<Html>()
   for i, at in plan.washers { parts.push(placed(at, [furniture.washer(i + 1, "#e3eff0")])) }
-  for bank in plan.banks {
-    parts.push(label(bank.name_area().center.moved(0.0, 5.0), bank.name, 15.0, :italic, :middle))
-  }
-
+  for bank in plan.banks { parts.push(bank_name(bank).draw()) }
   parts.push(placed(plan.banks[0].center.moved(-14.0, -60.0), [furniture.duck()]))
   for i, at in plan.dryers { parts.push(placed(at, [furniture.dryer(i + 1)])) }
-  title_at = plan.uplands_name_area().center.moved(0.0, 5.0)
-  parts.push(ink.shape("M{title_at.moved(-74.0, -15.0)}h148l-5 10l5 10h-148l5-10z", ink.paper, 0.7))
-  parts.push(label(title_at, "Dryer Uplands", 13.5, :capitals, :middle))
+  title = uplands_name(plan)
+  parts.push(ink.shape("M{title.at.moved(-74.0, -15.0)}h148l-5 10l5 10h-148l5-10z", ink.paper, 0.7))
+  parts.push(title.draw())
   Html.join(parts)
 }
 
 fn furnishings(habitat: Habitat) -> Html {
   (place_at, cover_at) = (habitat.place_at(), habitat.cover_at())
   picture = if habitat.place.is_basket { furniture.basket() } else { furniture.folding_table() }
-
-  // Each caption is on the inner side of its picture.
-  inward = if habitat.is_cover_left { 1.0 } else { -1.0 }
-  (cover_anchor, place_anchor) = if habitat.is_cover_left {
-    (ink.Anchor.start, ink.Anchor.end)
+  (right, anchor) = if habitat.is_cover_left {
+    (-35.0, ink.Anchor.end)
   } else {
-    (ink.Anchor.end, ink.Anchor.start)
+    (35.0, ink.Anchor.start)
   }
 
-  caption = ink.paragraph(
-    cover_at.moved(34.0 * inward, 0.0),
-    habitat.cover.title,
-    caption_width,
-    caption_size,
-    :italic,
-    cover_anchor,
-  )
-
   Html.join([
-    label(habitat.name_area.center.moved(0.0, 4.5), habitat.name, 12.5, :capitals, :middle),
+    habitat_name(habitat).draw(),
     placed(cover_at, [furniture.cover(habitat.cover)]),
-    "<g class='cover'>{caption}</g>\n",
+    "<g class='cover'>{cover_caption(habitat).map(line => line.draw())}</g>\n",
     placed(place_at, [picture]),
-    label(place_at.moved(-35.0 * inward, 9.0), habitat.place.title(), 17.0, :bold, place_anchor),
+    label(place_at.moved(right, 9.0), habitat.place.title(), 17.0, :bold, anchor),
   ])
 }
 

@@ -1,10 +1,11 @@
+import ./lattice { room_height, room_width }
 import ./specimens
 import ./survey
 
 test "the route stays indoors, and each leg runs from its stop to the next" {
   surveyed = survey.of_seed(each(0..30))
   points = stops(surveyed.plan, surveyed.migration)
-  legs = find_legs(points, surveyed.plan).map(leg => leg.line)
+  legs = find_legs(surveyed.plan, surveyed.migration).map(leg => leg.line)
   expect legs.size == 9
   for i, leg in legs {
     expect leg[0].distance(points[i]) < 50.0 and leg[leg.size - 1].distance(points[i + 1]) < 55.0
@@ -14,7 +15,7 @@ test "the route stays indoors, and each leg runs from its stop to the next" {
 
 fn lines_for(seed: Int) -> List<List<Point>> {
   surveyed = survey.of_seed(seed)
-  find_legs(stops(surveyed.plan, surveyed.migration), surveyed.plan).map(leg => leg.line)
+  find_legs(surveyed.plan, surveyed.migration).map(leg => leg.line)
 }
 
 test "no arrow strikes out the letter of Basket D, in seed 15725" {

@@ -20,7 +20,8 @@ const brown_ink = "#86683f"
 const green_ink = "#5f7048"
 
 // The seed only steers the pen, so that both plates of a survey have the same reeds and shores.
-pub fn draw(plan: FloorPlan, seed: Int) -> Html {
+// `lettering` is where words will go.
+pub fn draw(plan: FloorPlan, seed: Int, lettering: [Area]) -> Html {
   var rng = random.stream(seed, 1)
   var parts = List.filled(1, ink.shape("M0 0H{room_width}V{room_height}H0Z", mud, 0.0))
   for i, habitat in plan.habitats {
@@ -28,7 +29,7 @@ pub fn draw(plan: FloorPlan, seed: Int) -> Html {
     parts.push("<path class='habitat' d='{outline}' fill='{tints[i]}' stroke='none'/>\n")
   }
 
-  parts.push(vegetation(edit rng, plan))
+  parts.push(vegetation(edit rng, plan, lettering))
   parts.push(hills(edit rng, plan.uplands))
   parts.push(waters(edit rng, plan.banks))
   borders = plan.borders.map(border => ink.curve(border)).join("")
@@ -121,7 +122,7 @@ const growths: List<Text> = [
 ]
 
 // Scatters signs over the floor, wherever they won't crowd a picture or a caption.
-fn vegetation(edit rng: Rng, plan: FloorPlan) -> Html {
+fn vegetation(edit rng: Rng, plan: FloorPlan, lettering: [Area]) -> Html {
   taken =
     plan.habitats.flat_map(habitat => [habitat.name_area, habitat.place_area, habitat.cover_area])
   var path = "", planted = List<Point>()
@@ -135,7 +136,12 @@ fn vegetation(edit rng: Rng, plan: FloorPlan) -> Html {
     home = plan.habitats.find_where(habitat => spot.is_inside(habitat.outline))
     growth = if home is some(i) and rng.chance(0.75) { i % growths.size } else { 0 }
     planted.push(spot)
-    path.add("M{spot}{growths[growth]}")
+
+    // One that could touch a word is planted but not inked, so the pen goes on as it always has,
+    // and old plates keep their shores.
+    if not lettering.any(area => area.grown(9.0).holds(spot)) {
+      path.add("M{spot}{growths[growth]}")
+    }
   }
 
   stroke(path, 0.6, green_ink)
@@ -160,7 +166,7 @@ test "the ground is the same each time, and has a tinted outline for each habita
   seed = each(0..5)
   var rng = random.new(seed)
   plan = floor_plan.lay_out(edit rng)
-  drawn = draw(plan, seed).into_text()
-  expect drawn == draw(plan, seed).text()
+  drawn = draw(plan, seed, plan.names()).into_text()
+  expect drawn == draw(plan, seed, plan.names()).text()
   expect drawn.count("class='habitat'") == 8 and not drawn.contains("NaN")
 }

@@ -19,5 +19,5 @@ check() {
   fi
 }
 
-check "777508742 19377008"
-check "765387332 24487716" --answer
+check "1097599232 19183727"
+check "3570421766 24347820" --answer
