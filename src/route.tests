@@ -40,16 +40,30 @@ fn discs_for(seed: Int) -> List<Point> {
   })
 }
 
-test "on these crowded maps, each number is on its own arrow and no other" {
-  seed = each(14, 15, 17, 25, 28, 4954, 12_663, 14_523, 30_756)
-  (discs, lines) = (discs_for(seed), lines_for(seed))
-  expect discs.size == 8
+// Whether each number is on its own arrow, with a millimetre of blank between it and any other.
+fn has_one_arrow_to_a_number(seed: Int) -> Bool {
+  (discs, lines) = (discs_for(seed), inked_for(seed))
   for i, disc in discs {
-    expect discs[..i].all(other => other.distance(disc) > 2.0 * badge_radius)
+    if discs[..i].any(other => other.distance(disc) <= 2.0 * badge_radius) { return false }
     for j, line in lines {
-      expect line.any(step => step.distance(disc) < badge_radius + 2.0) == (i == j)
+      if line.any(step => step.distance(disc) < badge_radius + 4.0) != (i == j) { return false }
     }
   }
+
+  discs.size == 8 and lines.size == 9
+}
+
+test "on these crowded maps, each number is on its own arrow and no other" {
+  expect has_one_arrow_to_a_number(each(14, 15, 17, 25, 28, 4954, 12_663, 14_523, 30_756))
+}
+
+test "even where a map has no clear spot for it, a number is on its own arrow and no other" {
+  expect has_one_arrow_to_a_number(each(1532, 1572, 3918, 4599, 4853))
+}
+
+test "on any map, each number is on its own arrow and no other" (seed: Int) {
+  set_time_limit(120s)
+  expect has_one_arrow_to_a_number(seed)
 }
 
 test "the first load's number isn't black on the darkest shade" {

@@ -9,8 +9,9 @@ from collections import namedtuple
 from plates import (MM, classed, contrast, corners, find_map, gray, is_clear_of, is_inside, length,
                     lettering_box, nearest, plate, points, position, strokes, tagged, words)
 
-CROWDED = [1505, 2846, 12663, 14523, 15725, 20675, 30756]  # maps with little room for the route
-SEEDS = [*range(150), *CROWDED, 2027, -1, -2**63, 2**63 - 1]
+CROWDED = [1505, 2846, 4954, 12663, 14523, 15725, 20675, 30756]  # maps with little room for the route
+FULL = [1532, 1572, 3918, 4853]  # maps with no clear spot for one of its numbers
+SEEDS = [*range(150), *CROWDED, *FULL, 2027, -1, -2**63, 2**63 - 1]
 
 Habitat = namedtuple("Habitat", "name outline cover place_picture cover_picture")
 
@@ -242,15 +243,14 @@ def check_lettering_is_clear(answer):
 
 
 def check_breaks(answer):
-    """An arrow may break off to pass behind words, but the eye has to be able to pick it up again."""
+    """An arrow only breaks off to pass another's number, and the eye has to be able to pick it up again."""
     drawn = find_map(answer)
-    boxes = read_lettering(drawn)
+    discs = list(map(position, find_badges(drawn)))
     for pieces in map(strokes, classed(drawn, "leg")):
         assert all(sum(map(math.dist, piece, piece[1:])) >= 1.5 * MM for piece in pieces), "a piece is a speck"
         for before, after in zip(pieces, pieces[1:]):
             ends = [before[-1], after[0]]
-            assert math.dist(*ends) <= 10 * MM, "an arrow is out of sight for over a centimetre"
-            assert all(any(not is_clear_of(box, [end], 2 * MM) for box in boxes) for end in ends), "a stray break"
+            assert any(all(math.dist(end, disc) <= 7.5 * MM for end in ends) for disc in discs), "a stray break"
 
 
 def check_badges(answer, legs, specimens):
@@ -269,7 +269,7 @@ def check_badges(answer, legs, specimens):
         [badge] = [badge for badge in badges if words(badge) == [specimen["number"]]]
         center, radius = position(badge), length(badge[0], "r")
         others = [spot for arrow in arrows if arrow is not own for spot in arrow]
-        assert min(math.dist(center, spot) for spot in others) >= radius + 2, "a disc is on two arrows"
+        assert min(math.dist(center, spot) for spot in others) >= radius + MM, "a disc is on two arrows"
         assert math.dist(center, leg[-1]) >= radius + 10, "a disc hides its own arrow's head"
         assert all(is_clear_of(box, [center], radius + 2) for box in boxes), "a disc hides lettering"
         assert all(math.dist(center, position(other)) >= 2 * radius + 2 for other in badges if other is not badge)
