@@ -21,6 +21,10 @@ long as it obeys SVG's `textLength`, as browsers do.
    Join those seven places on the map.
 3. The sock won't settle in a habitat where it changed loads. That leaves one, with one hiding place.
 
+On plate II, each arrow bears the number of its load. **A number belongs to the one arrow that
+touches its disc.** Where the map has no clear spot for it, any other arrow breaks off short of the
+disc, and carries on beyond.
+
 ## What's proved
 These hold for every seed that gives a puzzle.
 - There's one specimen of each of the eight shades, and it has the load from that shade's wash. No
@@ -43,7 +47,7 @@ The proofs stop at the survey, which is the data that both plates are drawn from
 about where things stand on the map, or about the SVG.
 
 ## What's only tested
-- **That the plates show the survey faithfully.** For 160 seeds, test/solve.py solves plate I from
+- **That the plates show the survey faithfully.** For 166 seeds, test/solve.py solves plate I from
   its printed specks, notes and borders. It checks the specks' size and contrast, the order of the
   scale, and that every machine is on the map. It then compares plate II with its own answer: both
   ends of each arrow and the number on it, the frames, the portholes, the table and the lines that

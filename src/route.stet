@@ -21,6 +21,11 @@ const gap = 2.0
 // From a number's middle to the points of another leg, allowing for the ink between two of them.
 const disc_to_other_leg = badge_radius + gap + head_reach + 2.5
 
+// Another arrow that would come nearer than this to a number's middle breaks off there. That
+// mustn't be so near its tail or its tip that it loses one.
+const disc_to_break = badge_radius + 6.0
+const disc_to_other_end = disc_to_break + 2.0 * head_length
+
 // An arrow, and the spot on it for its load's number. The sock makes the last leg on its own, so
 // that one has no number.
 data Leg { line: List<Point>, disc: Point? = none }
@@ -43,8 +48,9 @@ pub fn draw(plan: FloorPlan, migration: Migration, washed: [Specimen]) -> Html {
     ]))
   }
 
-  for i, leg in find_legs(plan, migration) {
-    under.push(arrow(leg.line, is_dotted: leg.disc is none))
+  legs = find_legs(plan, migration)
+  for i, leg in legs {
+    under.push(arrow(leg, legs.filter_map(other => other.disc).filter(at => at != leg.disc)))
     if leg.disc is some(at) { over.push(badge(at, washed[i])) }
   }
 
@@ -82,17 +88,17 @@ pub fn badge(at: Point, specimen: Specimen) -> Html {
 // the rest keep off those.
 fn find_legs(plan: FloorPlan, migration: Migration) -> List<Leg> {
   points = stops(plan, migration)
-  var lettering = map.lettering(plan), obstacles = plan.landmarks(), drawn = List<Point>()
+  var lettering = map.lettering(plan), obstacles = plan.landmarks()
   obstacles.push(roost_area(plan, migration).grown(4.0))
   var floor = Floor()
   for area in obstacles { floor.discourage(area, 8.0, 20.0) }
   for area in lettering { floor.fence_off(area) }
 
-  var legs = List.filled(points.size - 1, Leg { line: [] })
+  var legs = List.filled(points.size - 1, Leg { line: [] }), lines = List<List<Point>>()
   for i in List.filled_by(legs.size, n => n).sorted_by(n => points[n].distance(points[n + 1])) {
     line = floor.way(points[i], points[i + 1])
     if i < legs.size - 1 {
-      center = spot_for_number(line, lettering, obstacles, drawn)
+      center = spot_for_number(line, lettering, obstacles, lines)
       disc = Area { center, width: 2.0 * badge_radius, height: 2.0 * badge_radius }
       floor.fence_off(disc)
       lettering.push(disc)
@@ -102,45 +108,54 @@ fn find_legs(plan: FloorPlan, migration: Migration) -> List<Leg> {
 
     for step in line { floor.discourage(step.area(), 16.0, 14.0) }
     for end in [line[0], line[line.size - 1]] { floor.discourage(end.area(), 24.0, 80.0) }
-    drawn.extend(line)
+    lines.push(line)
     legs[i].line = line
   }
 
   legs
 }
 
-// Takes a spot that has room for a number, or if none has, the one that comes nearest.
-fn spot_for_number(line: [Point], lettering: [Area], obstacles: [Area], drawn: [Point]) -> Point {
-  spots = middle_of(line).filter(spot => {
-    spot.distance(line[line.size - 1]) > badge_radius + head_length
+// Returns the best spot on a line for its number. Above all it has to hide nothing, and next to
+// keep off the other lines. Then it should be toward the middle, and as far as it can be from
+// everything.
+fn spot_for_number(
+  line: [Point],
+  lettering: [Area],
+  obstacles: [Area],
+  others: [List<Point>],
+) -> Point {
+  (tail, tip) = (line[0], line[line.size - 1])
+  ends = others.flat_map(other => [other[0], other[other.size - 1]])
+  steps = others.flat_map(other => other)
+  middle = line[line.size / 5..line.size - line.size / 4]
+  best = line.max_by(spot => {
+    is_alone = steps.all(step => step.distance(spot) > disc_to_other_leg)
+    hides_nothing = spot.distance(tip) > badge_radius + head_length
+      and spot.distance(tail) > badge_radius
       and lettering.all(area => area.distance(spot) > badge_radius + gap + 1.0)
-      and drawn.all(step => step.distance(spot) > disc_to_other_leg)
+      and (is_alone or ends.all(end => end.distance(spot) > disc_to_other_end))
+    gaps = obstacles.map(area => area.distance(spot)) + steps.map(step => step.distance(spot))
+    room = gaps.min_by(each => each) else panic("the map is empty")
+    (hides_nothing, is_alone, middle.has(spot), room)
   })
 
-  clearest_spot(if spots.is_empty() { middle_of(line) } else { spots[..] }, obstacles, drawn)
+  best else panic("the leg is empty")
 }
 
-fn middle_of(line: [Point]) -> [Point] { line[line.size / 5..line.size - line.size / 4] }
-
-// Returns the spot that's farthest from everything else.
-fn clearest_spot(spots: [Point], obstacles: [Area], other_legs: [Point]) -> Point {
-  clearest = spots.max_by(step => {
-    gaps =
-      obstacles.map(area => area.distance(step)) + other_legs.map(other => other.distance(step))
-    gaps.min_by(each => each) else panic("the map is empty")
-  })
-
-  clearest else panic("the leg is empty")
-}
-
-fn arrow(leg: [Point], is_dotted: Bool) -> Html {
-  (before, tip) = (leg[leg.size - 3], leg[leg.size - 1])
+// The arrow breaks off short of `other_discs`, so that a number only ever touches its own arrow.
+fn arrow(leg: Leg, other_discs: [Point]) -> Html {
+  line = leg.line
+  pieces = line
+    .split_where(step => other_discs.any(disc => disc.distance(step) < disc_to_break))
+    .filter(piece => piece.size > 1)
+  is_dotted = leg.disc is none
+  (before, tip) = (line[line.size - 3], line[line.size - 1])
   neck = tip.toward(before, head_length / tip.distance(before))
   head = "M{tip}L{neck.aside(tip, head_reach)}L{neck.aside(tip, -head_reach)}Z"
   thickness = if is_dotted { 4.0 } else { 2.4 }
   dashes: Literal = if is_dotted { "0.1 7" } else { "none" }
   """
-    <path class='leg' d='{ink.curve(leg)}' stroke='{ink.red}' stroke-width='{thickness}' stroke-dasharray='{dashes}'/>
+    <path class='leg' d='{pieces.map(piece => ink.curve(piece)).join("")}' stroke='{ink.red}' stroke-width='{thickness}' stroke-dasharray='{dashes}'/>
     <path d='{head}' fill='{ink.red}' stroke='{ink.red}'/>
 
     """

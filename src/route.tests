@@ -28,11 +28,14 @@ test "no arrow strikes out the number of Washer 8, in seed 20675" {
   expect lines_for(20_675).all(line => line.all(step => step.distance(number) > 8.0))
 }
 
+fn drawn_for(seed: Int) -> Text {
+  surveyed = survey.of_seed(seed)
+  draw(surveyed.plan, surveyed.migration, specimens.in_wash_order(surveyed.specimens)).into_text()
+}
+
 // Where the arrows' numbers are drawn, in the order of the legs.
 fn discs_for(seed: Int) -> List<Point> {
-  surveyed = survey.of_seed(seed)
-  drawn = draw(surveyed.plan, surveyed.migration, specimens.in_wash_order(surveyed.specimens))
-  drawn.text().split_text("translate(").filter_map(group => {
+  drawn_for(seed).split_text("translate(").filter_map(group => {
     (origin, contents) = group.cut_text(")'>\n")
     if not (try contents).starts_with("<circle") { return none }
     (x, y) = origin.cut(' ')
@@ -61,6 +64,12 @@ test "even where a map has no clear spot for it, a number is on its own arrow an
   expect has_one_arrow_to_a_number(each(1532, 1572, 3918, 4599, 4853))
 }
 
+test "in seed 3918, the arrows on each side of disc 4 break off to pass it" {
+  paths =
+    drawn_for(3918).split_text("class='leg' d='").list()[1..].map(rest => Text(rest.cut('\'').0))
+  expect paths.count(path => path.count("M") > 1) == 2
+}
+
 test "on any map, each number is on its own arrow and no other" (seed: Int) {
   set_time_limit(120s)
   expect has_one_arrow_to_a_number(seed)
@@ -73,9 +82,7 @@ test "the first load's number isn't black on the darkest shade" {
 
 // The points of each arrow's line, as it's drawn.
 fn inked_for(seed: Int) -> List<List<Point>> {
-  surveyed = survey.of_seed(seed)
-  drawn = draw(surveyed.plan, surveyed.migration, specimens.in_wash_order(surveyed.specimens))
-  drawn.text().split_text("class='leg' d='").list()[1..].map(rest => {
+  drawn_for(seed).split_text("class='leg' d='").list()[1..].map(rest => {
     numbers = rest.cut('\'').0.split_in(ascii_set("MLQ ")).filter_map(word => word.to_float())
     numbers.chunks(2).map(pair => point(pair[0], pair[1]))
   })

@@ -20,4 +20,4 @@ check() {
 }
 
 check "1097599232 19183727"
-check "3570421766 24347820" --answer
+check "329127488 24347858" --answer
