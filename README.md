@@ -59,8 +59,8 @@ about where things stand on the map, or about the SVG.
   Times and in DejaVu Serif. No label may run into another, or leave the frame or its card, column
   or habitat.
 - **That both plates can be read in gray.** For eleven plates, in both faces, it checks from the
-  pixels that no label is faint, covered or struck through, and counts the specks in each square. No
-  other viewer is checked, and nor is a real printer.
+  pixels that no label is faint, covered or struck through, and counts the specks in each square. Each
+  arrow has to show along its length. No other viewer is checked, and nor is a real printer.
 - **That the shades are needed:** without them, the notes fit at least three hiding places. This is
   checked on every call too.
 - That specimen numbers don't follow the shades, and that each basket or table is the answer about

@@ -88,6 +88,14 @@ def strokes(path):
     return [[next(rest) for _ in numbers(part)[::2]] for part in path.get("d").split("M")[1:]]
 
 
+def ink_along(line):
+    """Points on a line, no more than a unit apart."""
+    for (ax, ay), (bx, by) in zip(line, line[1:]):
+        steps = math.ceil(math.dist((ax, ay), (bx, by)))
+        yield from ((ax + (bx - ax) * i / steps, ay + (by - ay) * i / steps) for i in range(steps))
+    yield line[-1]
+
+
 def corners(rect):
     (x, y), width, height = position(rect), length(rect, "width"), length(rect, "height")
     return [(x, y), (x + width, y), (x + width, y + height), (x, y + height)]

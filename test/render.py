@@ -14,7 +14,7 @@ import subprocess
 import sys
 from concurrent.futures import ThreadPoolExecutor
 
-from plates import MM, classed, find_map, is_inside, plate, points, position, printed, tagged
+from plates import MM, classed, find_map, ink_along, is_inside, plate, points, position, printed, strokes, tagged
 
 FACES = ["Times New Roman", "DejaVu Serif"]
 
@@ -25,8 +25,8 @@ MEASURED = [[str(seed), *option] for seed in [*range(30), -2**63] for option in 
 ZOOM = 3  # pixels to a unit, which is about 300 to the inch
 
 # For each plate, this reports each label's box. For one that's drawn, it adds the gray pixels of the
-# squares that it's asked for, how much of each label shows, and how much of it has some other mark
-# behind it or over it. A label's pixels are those that it would ink on a blank page.
+# squares and the spots that it's asked for, how much of each label shows, and how much of it has some
+# other mark behind it or over it. A label's pixels are those that it would ink on a blank page.
 PAGE = """<!doctype html><meta charset=utf-8><body><script>
 const [plates, zoom] = %s;
 
@@ -62,7 +62,7 @@ function measure(svg) {
   return labels;
 }
 
-async function look({source, squares, is_drawn}) {
+async function look({source, squares, spots, is_drawn}) {
   const svg = new DOMParser().parseFromString(source, "image/svg+xml").documentElement;
   const labels = measure(svg);
   if (!is_drawn) return {labels};
@@ -81,7 +81,8 @@ async function look({source, squares, is_drawn}) {
     label.clear = inked.filter(i => Math.abs(behind[i] - seen[i]) >= 96).length;
     label.struck = inked.filter(i => Math.abs(behind[i] - paper) >= 48).length;
   }
-  return {labels, squares: squares.map(box => whole(...box))};
+  const pixel = ([x, y]) => whole(x - 0.5 / zoom, y - 0.5 / zoom, 1 / zoom, 1 / zoom)[0];
+  return {labels, squares: squares.map(box => whole(...box)), spots: spots.map(pixel)};
 }
 
 (async () => {
@@ -187,6 +188,25 @@ def check_rooms(sheet, labels):
         assert all(is_inside(end, outline) for end in ends), f"out of its place: {labels[text]}"
 
 
+def along_arrows(sheet):
+    """For each arrow, spots on its line, but not under a disc."""
+    drawn = find_map(sheet)
+    discs = list(map(position, tagged(drawn, "circle")))
+    return [[spot for piece in strokes(arrow) for spot in list(ink_along(piece))[::2]
+             if all(math.dist(spot, disc) > 14 for disc in discs)]
+            for arrow in classed(drawn, "leg")]
+
+
+def spots_on(sheet):
+    return [spot for line in along_arrows(sheet) for spot in line]
+
+
+def check_route(sheet, gray_at):
+    """The route's red is a gray of 68. The last arrow is dotted, so it inks about half of its line."""
+    for line, least in zip(along_arrows(sheet), [0.95] * 8 + [0.4], strict=True):
+        assert sum(abs(gray_at[spot] - 68) <= 12 for spot in line) >= least * len(line) > 0, "an arrow doesn't show"
+
+
 def check(sheet, report):
     texts = tagged(sheet, "text")
     labels = dict(zip(texts, report["labels"], strict=True))
@@ -199,6 +219,9 @@ def check(sheet, report):
         check_showing(showing)
         if classed(sheet, "specimen"):
             check_shades(classed(sheet, "quadrat"), report["squares"])
+        else:
+            gray_at = dict(zip(spots_on(sheet), report["spots"], strict=True))
+            check_route(sheet, gray_at)
 
 
 def inside_frame(quadrat):
@@ -229,6 +252,7 @@ cases = [(arguments, printed(*arguments), plate(*arguments)) for arguments in DR
 
 def reports_in(face):
     requests = [{"source": set_in(face, svg), "is_drawn": i < len(DRAWN),
+                 "spots": spots_on(sheet) if i < len(DRAWN) else [],
                  "squares": list(map(inside_frame, classed(sheet, "quadrat")))}
                 for i, (_, svg, sheet) in enumerate(cases)]
     return look_at(browser, requests, face.split()[0])

@@ -6,8 +6,8 @@ import math
 import re
 from collections import namedtuple
 
-from plates import (MM, classed, contrast, corners, find_map, gray, is_clear_of, is_inside, length,
-                    lettering_box, nearest, plate, points, position, strokes, tagged, words)
+from plates import (MM, classed, contrast, corners, find_map, gray, ink_along, is_clear_of, is_inside,
+                    length, lettering_box, nearest, plate, points, position, strokes, tagged, words)
 
 CROWDED = [1505, 2846, 4954, 12663, 14523, 15725, 20675, 30756]  # maps with little room for the route
 FULL = [1532, 1572, 3918, 4853]  # maps with no clear spot for one of its numbers
@@ -181,6 +181,13 @@ def check_life_size(answer):
     assert abs(math.dist(heel, toe) / MM - stated) < 3
 
 
+def check_opaque(answer):
+    """The colors that this script reads on the map are what a reader sees, as nothing thins or hides them."""
+    for node in [answer, *find_map(answer).iter()]:
+        veils = [name for name in node.attrib if re.search("opacity|visibility|display|^style|clip|mask|filter", name)]
+        assert not veils, f"part of the map has {veils}"
+
+
 def points_at(behind, end, picture):
     """Whether a line is heading for a picture, and stops just short of it."""
     gap = math.dist(end, position(picture))
@@ -204,14 +211,6 @@ def check_arrows(answer, stops):
         neck = [sum(axis) / 2 for axis in zip(*barbs)]
         assert head.get("fill") == arrow.get("stroke") and tip == line[-1] and points_at(neck, tip, end)
     return list(map(points, arrows))
-
-
-def ink_along(line):
-    """Points on a line, no more than a unit apart."""
-    for (ax, ay), (bx, by) in zip(line, line[1:]):
-        steps = math.ceil(math.dist((ax, ay), (bx, by)))
-        yield from ((ax + (bx - ax) * i / steps, ay + (by - ay) * i / steps) for i in range(steps))
-    yield line[-1]
 
 
 def read_arrows(drawn):
@@ -349,6 +348,7 @@ def check(seed):
     marks = map_marks(puzzle)
     assert map_marks(answer)[:len(marks)] == marks
     check_story(answer, undisturbed, habitats[undisturbed])
+    check_opaque(answer)
     check_route(answer, specimens, crossings, undisturbed)
     check_itinerary(answer, specimens, shades, crossings)
     check_numbers_in_gray(answer)
