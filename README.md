@@ -51,7 +51,7 @@ about where things stand on the map, or about the SVG.
   its printed specks, notes and borders. It checks the specks' size and contrast, the order of the
   scale, and that every machine is on the map. It then compares plate II with its own answer: both
   ends of each arrow and the number on it, the frames, the portholes, the table and the lines that
-  name the roost. It also measures the sock.
+  name the roost. It also measures the sock, and checks that all of it is inside the frame.
 - **That plate II's route can be read.** For the same seeds, no arrow, disc or frame touches a word
   or a number on the map, each disc is on one arrow only, and each number stands out in gray. That
   goes by the SVG's shapes and colors.
@@ -60,7 +60,7 @@ about where things stand on the map, or about the SVG.
   or habitat.
 - **That both plates can be read in gray.** For eleven plates, in both faces, it checks from the
   pixels that no label is faint, covered or struck through, and counts the specks in each square. Each
-  arrow has to show along its length. No other viewer is checked, and nor is a real printer.
+  arrow has to show along its length, and so does the whole sock. No other viewer is checked, and nor is a real printer.
 - **That the shades are needed:** without them, the notes fit at least three hiding places. This is
   checked on every call too.
 - That specimen numbers don't follow the shades, and that each basket or table is the answer about

@@ -197,8 +197,22 @@ def along_arrows(sheet):
             for arrow in classed(drawn, "leg")]
 
 
+def across_sock(sheet):
+    """Spots a centimetre apart, all over the sock, even where it's off the sheet."""
+    for outline in map(points, classed(sheet, "sock")):
+        across, down = (range(int(min(axis)), int(max(axis)), 10 * MM) for axis in zip(*outline))
+        yield from (spot for spot in itertools.product(across, down) if is_inside(spot, outline))
+
+
 def spots_on(sheet):
-    return [spot for line in along_arrows(sheet) for spot in line]
+    return [*itertools.chain(*along_arrows(sheet)), *across_sock(sheet)]
+
+
+def check_sock(sheet, gray_at):
+    """None of it is bare paper or off the canvas, and all but a band or a darn is dark."""
+    levels = [gray_at[spot] for spot in across_sock(sheet)]
+    assert len(levels) > 100 and all(0 < level < 240 for level in levels), "part of the sock doesn't show"
+    assert sum(level < 128 for level in levels) >= 0.85 * len(levels), "the sock is faint"
 
 
 def check_route(sheet, gray_at):
@@ -222,6 +236,7 @@ def check(sheet, report):
         else:
             gray_at = dict(zip(spots_on(sheet), report["spots"], strict=True))
             check_route(sheet, gray_at)
+            check_sock(sheet, gray_at)
 
 
 def inside_frame(quadrat):

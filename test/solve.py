@@ -181,6 +181,16 @@ def check_life_size(answer):
     assert abs(math.dist(heel, toe) / MM - stated) < 3
 
 
+def check_whole_sock(answer):
+    """The sock is inside the frame, beside the map and the table, and under no lettering."""
+    outline = points(classed(answer, "sock")[0])
+    left = position(find_map(answer))[0] + 850
+    assert all(left < x < 1648 and 32 < y < 1156 for x, y in outline), "part of the sock is out of sight"
+    for text in tagged(answer, "text"):
+        if position(text)[0] > left:
+            assert is_clear_of(lettering_box(text), outline, 2) and not is_inside(position(text), outline)
+
+
 def check_opaque(answer):
     """The colors that this script reads on the map are what a reader sees, as nothing thins or hides them."""
     for node in [answer, *find_map(answer).iter()]:
@@ -353,6 +363,7 @@ def check(seed):
     check_itinerary(answer, specimens, shades, crossings)
     check_numbers_in_gray(answer)
     check_life_size(answer)
+    check_whole_sock(answer)
     return habitats[undisturbed].cover
 
 
