@@ -48,7 +48,7 @@ about where things stand on the map, or about the SVG.
 
 ## What's only tested
 - **That the plates show the survey faithfully.** For 166 seeds, test/solve.py solves plate I from
-  its printed specks, notes and borders. It checks the specks' size and contrast, the order of the
+  its printed specks, notes and borders, by rules that it must find in the instructions. It checks the specks' size and contrast, the order of the
   scale, and that every machine is on the map. It then compares plate II with its own answer: both
   ends of each arrow and the number on it, the frames, the portholes, the table and the lines that
   name the roost. It also measures the sock, and checks that all of it is inside the frame.

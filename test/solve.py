@@ -13,6 +13,22 @@ CROWDED = [1505, 2846, 4954, 12663, 14523, 15725, 20675, 30756]  # maps with lit
 FULL = [1532, 1572, 3918, 4853]  # maps with no clear spot for one of its numbers
 SEEDS = [*range(150), *CROWDED, *FULL, 2027, -1, -2**63, 2**63 - 1]
 
+# What this script goes by. Under each heading, plate I has to tell a reader the same.
+RULES = {
+    "ORDER THE SPECIMENS": [
+        "One red sock has been through them all, bleeding a little less with every wash.",
+        "Match each to the scale below, by its pink or by its specks,",
+    ],
+    "TRACE THE MIGRATION": [
+        "Each load shared just one basket or table with the next one paler, and there the sock crossed over.",
+        "(It never crosses inside a machine.)",
+    ],
+    "NAME THE ROOST": [
+        "will not settle in a habitat where it has changed loads, though it may pass through any.",
+        "That leaves one of the eight undisturbed. It is in the hiding place there now.",
+    ],
+}
+
 Habitat = namedtuple("Habitat", "name outline cover place_picture cover_picture")
 
 
@@ -69,9 +85,24 @@ def read_specimen(card, sheet):
     }
 
 
+def find_key(sheet):
+    [key] = [group for group in sheet if "ORDER THE SPECIMENS" in words(group)]
+    return key
+
+
+def check_instructions(sheet):
+    texts = sorted(find_key(sheet).findall("{*}text"), key=position)
+    headings = [text for text in texts if text.text.isupper()]
+    assert [heading.text for heading in headings] == list(RULES)
+    for heading in headings:
+        column = " ".join(text.text for text in texts if position(text)[0] == position(heading)[0])
+        for rule in RULES[heading.text]:
+            assert rule in column, f"plate I doesn't say: {rule}"
+
+
 def check_scale(sheet, specimens):
     """The scale runs from left to right as the washes did. Returns the names above its squares."""
-    [key] = [group for group in sheet if "ORDER THE SPECIMENS" in words(group)]
+    key = find_key(sheet)
     squares = sorted(classed(key, "quadrat"), key=position)
     assert list(map(read_quadrat, squares)) == [(s["color"], s["specks"]) for s in specimens]
 
@@ -344,6 +375,7 @@ def check(seed):
     assert f"PLATE I · SURVEY NO. {seed}" in words(puzzle)
     assert f"PLATE II · SURVEY NO. {seed}" in words(answer)
 
+    check_instructions(puzzle)
     specimens = [read_specimen(card, puzzle) for card in classed(puzzle, "specimen")]
     specimens.sort(key=lambda s: -s["specks"])
     shades = check_scale(puzzle, specimens)
