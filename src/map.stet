@@ -136,3 +136,13 @@ test "the map numbers eight washers and six dryers, each in its own place" (seed
 test "every cover's caption fits on two lines" {
   expect ink.wrap(each(floor_plan.Cover.all).title, caption_width, caption_size, :italic).size <= 2
 }
+
+test "no border or stream runs through a word" (seed: Int) {
+  var rng = random.new(seed)
+  plan = floor_plan.lay_out(edit rng)
+  water = plan.banks.flat_map(bank => copy bank.stream[1..])
+  for area in lettering(plan) {
+    expect plan.borders.all(border => border.all(step => area.distance(step) > 1.0))
+    expect water.all(step => area.distance(step) > 6.0)
+  }
+}
