@@ -48,10 +48,11 @@ about where things stand on the map, or about the SVG.
 
 ## What's only tested
 - **That the plates show the survey faithfully.** For 166 seeds, test/solve.py solves plate I from
-  its printed specks, notes and borders, by rules that it must find in the instructions. It checks the specks' size and contrast, the order of the
-  scale, and that every machine is on the map. It then compares plate II with its own answer: both
-  ends of each arrow and the number on it, the frames, the portholes, the table and the lines that
-  name the roost. It also measures the sock, and checks that all of it is inside the frame.
+  its printed specks, notes and borders, by rules that it has to find in the instructions. It checks
+  the specks' size and contrast, the order of the scale, and that every machine is on the map. It
+  then compares plate II with its own answer: both ends of each arrow and the number on it, the
+  frames, the portholes, the table and the lines that name the roost. It also measures the sock, and
+  checks that all of it is inside the frame.
 - **That plate II's route can be read.** For the same seeds, no arrow, disc or frame touches a word
   or a number on the map, each disc is on one arrow only, and each number stands out in gray. That
   goes by the SVG's shapes and colors.
@@ -59,8 +60,9 @@ about where things stand on the map, or about the SVG.
   Times and in DejaVu Serif. No label may run into another, or leave the frame or its card, column
   or habitat.
 - **That both plates can be read in gray.** For eleven plates, in both faces, it checks from the
-  pixels that no label is faint, covered or struck through, and counts the specks in each square. Each
-  arrow has to show along its length, and so does the whole sock. No other viewer is checked, and nor is a real printer.
+  pixels that no label is faint, covered or struck through, and counts the specks in each square.
+  Each arrow has to show along its length, and so does the whole sock. No other viewer is checked,
+  and nor is a real printer.
 - **That the shades are needed:** without them, the notes fit at least three hiding places. This is
   checked on every call too.
 - That specimen numbers don't follow the shades, and that each basket or table is the answer about
@@ -72,8 +74,8 @@ about where things stand on the map, or about the SVG.
   byte, so that they're never redrawn by accident.
 
 `stet prove --thorough` checks the proofs, and `stet test --thorough --scripts` runs the tests. The
-scripts need python3. test/render.py is skipped without Chromium, DejaVu Serif, and Times New Roman or
-Liberation Serif.
+scripts need python3. test/render.py is skipped unless it finds Chromium, DejaVu Serif, and either
+Times New Roman or Liberation Serif.
 
 ## Where things are
 In src/, clues.stet and shades.stet have the rules. survey.stet turns a seed into a migration
