@@ -1,20 +1,25 @@
 # Notes
 
 ## Open questions about the spec
-None.
+- What does a letter break "at once"? I took it narrowly: with that letter written in, the known
+  letters themselves break a rule, leave two neighbors no way to meet, go against a sighting, or put
+  a place over its census figure. A reader never has to argue that a figure can't be reached.
 
 ## Rules that must always hold
-1. The clues lead to exactly one hiding place, and it's the one that the second plate shows.
+1. At every level, plate I alone leads me, without guessing, to exactly one letter for each blot and
+   one hiding place, and plate II shows those.
 2. The sock changes loads only at a basket or table that both loads used, and I'm never left to
    choose between two.
 3. Each wash is visibly paler than the last, and I can still order them on a gray printout.
 4. The first plate doesn't give the answer away: I have to order the specimens to get it.
 5. Everything that a note names is on the map, where I can read it and tell its habitat.
-6. A seed always gives the same two plates, so I can print the answer later. A new release may mend
-   how they're drawn, but every seed keeps its specimens, map and roost, so a new plate II answers a
-   plate I that I've already printed.
+6. A seed and level always give the same two plates, so I can print the answer later. A new release
+   may mend how they're drawn, but every seed keeps its specimens, map and roost, which are the same
+   at every level, and a seed and level keep their blots and clues. So a new plate II, and later
+   hints, fit a plate I that I've already printed.
 7. The sock on the second plate is life size.
 8. I can read every word on both plates, in color or in gray, with or without Times.
+9. Every census figure, sighting and hint is true.
 
 ## Other rules that a user would notice
 - The roost is the one habitat where the sock never changed loads. Each basket and table stands in a
@@ -24,6 +29,18 @@ None.
   would give away the order of the washes.
 - Plate II's arrows join the crossings, from the first washer to the last dryer, and needn't visit
   every machine. The others are in its table, and each washer's porthole shows the shade of its wash.
+- On plate II, a specimen's number is on an oblong tag, as "No. 7". A bare number in a circle is a
+  machine's.
+- Medium blots six of the 24 entries and hard twelve, never all three of a specimen's. A blot has a
+  box beside it to pencil in, and neither its look nor the file's text tells its letter.
+- What neighbors visibly share leaves at least four habitats at medium, and six at hard. More than
+  one filling fits without the census, and at hard without the sightings.
+- Hard's three sightings are of blots on three different specimens, and each takes the place of its
+  specimen's remark. One says that a habitat does or doesn't touch a wall. It rules out a letter,
+  but alone it leaves at least two.
+- Every seed has all three levels, each made within a second. Easy's plate I doesn't name its level.
+- Hints give the order of the shades, then the blots, then the crossings, and never a hiding place.
+  Where a letter fails in several ways, a hint gives one.
 - In Times or in DejaVu Serif, no lettering overlaps other lettering, or leaves its column, its card
   or the frame. Words stay text, and each plate stays one file.
 - Every pink is the sock's, and every load has a washer to itself. Dryers are shared, but the sock
