@@ -21,9 +21,9 @@ long as it obeys SVG's `textLength`, as browsers do.
    Join those seven places on the map.
 3. The sock won't settle in a habitat where it changed loads. That leaves one, with one hiding place.
 
-On plate II, each arrow bears the number of its load. **A number belongs to the one arrow that
-touches its disc.** Where the map has no clear spot for it, any other arrow breaks off short of the
-disc, and carries on beyond.
+On plate II, each arrow bears the number of its load, on an oblong tag such as "No. 7". A bare number
+in a circle is a machine's. **A number belongs to the one arrow that touches its tag.** Where the map
+has no clear spot for it, any other arrow breaks off short of the tag, and carries on beyond.
 
 ## What's proved
 These hold for every seed that gives a puzzle.
@@ -47,14 +47,14 @@ The proofs stop at the survey, which is the data that both plates are drawn from
 about where things stand on the map, or about the SVG.
 
 ## What's only tested
-- **That the plates show the survey faithfully.** For 166 seeds, test/solve.py solves plate I from
+- **That the plates show the survey faithfully.** For 170 seeds, test/solve.py solves plate I from
   its printed specks, notes and borders, by rules that it has to find in the instructions. It checks
   the specks' size and contrast, the order of the scale, and that every machine is on the map. It
   then compares plate II with its own answer: both ends of each arrow and the number on it, the
   frames, the portholes, the table and the lines that name the roost. It also measures the sock, and
   checks that all of it is inside the frame.
-- **That plate II's route can be read.** For the same seeds, no arrow, disc or frame touches a word
-  or a number on the map, each disc is on one arrow only, and each number stands out in gray. That
+- **That plate II's route can be read.** For the same seeds, no arrow, tag or frame touches a word
+  or a number on the map, each tag is on one arrow only, and each number stands out in gray. That
   goes by the SVG's shapes and colors.
 - **That the lettering keeps its place.** test/render.py has Chromium set both plates of 31 seeds, in
   Times and in DejaVu Serif. No label may run into another, or leave the frame or its card, column

@@ -52,6 +52,13 @@ pub fn Area.distance(self, to: Point) -> F64 {
   across.hypot(max((to.y - @center.y).abs() - @height / 2.0, 0.0))
 }
 
+// This is 0 for areas that touch or overlap.
+pub fn Area.gap(self, other: Area) -> F64 {
+  Area { ..self, width: @width + other.width, height: @height + other.height }.distance(
+    other.center
+  )
+}
+
 // A point is inside a polygon if a ray from it crosses an odd number of sides.
 pub fn Point.is_inside(self, polygon: [Point]) -> Bool {
   var is_odd = false
@@ -88,4 +95,10 @@ test "an area holds its center, and not a point beside it" {
   expect not point(-3.0, 0.0).is_inside(area.corners()) and area.distance(point(5.0, 5.0)) == 5.0
   expect area.holds(point(2.0, -1.0)) and not area.holds(each(point(-3.0, 0.0), point(0.0, 1.5)))
   expect area.grown(1.0).corners()[0] == point(-3.0, -2.0)
+}
+
+test "the gap between two areas is from edge to edge" {
+  area = Area { center: point(0.0, 0.0), width: 4.0, height: 2.0 }
+  expect area.gap(Area { ..area, center: point(7.0, -6.0) }) == 5.0
+  expect area.gap(Area { ..area, center: point(3.0, 1.0) }) == 0.0
 }

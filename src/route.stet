@@ -5,11 +5,13 @@ import ./floor_plan { FloorPlan }
 import ./furniture
 import ./geometry { Area, Point, point }
 import ./ink
+import ./lattice { room_width }
 import ./map
 import ./pathfinder { Floor }
 import ./specimens { Specimen }
 
-const badge_radius = 12.0
+const tag_width = 34.0
+const tag_height = 17.0
 
 // How far an arrow's head reaches to each side of its line, and back along it.
 const head_reach = 5.5
@@ -18,17 +20,20 @@ const head_length = 13.0
 // The blank that's left around anything that has to be read.
 const gap = 2.0
 
-// From a number's middle to the points of another leg, allowing for the ink between two of them.
-const disc_to_other_leg = badge_radius + gap + head_reach + 2.5
+// From a number's tag to the points of another leg, allowing for the ink between two of them.
+const tag_to_other_leg = gap + head_reach + 2.5
 
-// Another arrow that would come nearer than this to a number's middle breaks off there. That
+// Another arrow that would come nearer than this to a number's tag breaks off there. That
 // mustn't be so near its tail or its tip that it loses one.
-const disc_to_break = badge_radius + 6.0
-const disc_to_other_end = disc_to_break + 2.0 * head_length
+const tag_to_break = 6.0
+const tag_to_other_end = tag_to_break + 2.0 * head_length
 
-// An arrow, and the spot on it for its load's number. The sock makes the last leg on its own, so
+// How many other ways an arrow may try, if it has no room for its tag.
+const max_detours = 12
+
+// An arrow, and the tag on it for its load's number. The sock makes the last leg on its own, so
 // that one has no number.
-data Leg { line: List<Point>, disc: Point? = none }
+data Leg { line: List<Point>, tag: Area? = none }
 
 // The first washer, each crossing, the last dryer and the roost.
 fn stops(plan: FloorPlan, migration: Migration) -> List<Point> {
@@ -50,8 +55,8 @@ pub fn draw(plan: FloorPlan, migration: Migration, washed: [Specimen]) -> Html {
 
   legs = find_legs(plan, migration)
   for i, leg in legs {
-    under.push(arrow(leg, legs.filter_map(other => other.disc).filter(at => at != leg.disc)))
-    if leg.disc is some(at) { over.push(badge(at, washed[i])) }
+    under.push(arrow(leg, legs.filter_map(other => other.tag).filter(tag => tag != leg.tag)))
+    if leg.tag is some(tag) { over.push(badge(tag.center, washed[i])) }
   }
 
   points = stops(plan, migration)
@@ -75,12 +80,17 @@ fn frame(area: Area, thickness: F64) -> Html {
     """
 }
 
-// A specimen's number on a disc of its shade.
+fn tag_at(center: Point) -> Area { Area { center, width: tag_width, height: tag_height } }
+
+// A specimen's number on a tag of its shade. It's oblong, and says "No.", so that it can't be taken
+// for a washer's porthole.
 pub fn badge(at: Point, specimen: Specimen) -> Html {
-  disc: Html = "<circle r='{badge_radius}' fill='{specimen.shade.color()}' stroke-width='1.2'/>"
+  tag: Html = """
+    <rect class='tag' x='{-tag_width / 2.0}' y='{-tag_height / 2.0}' width='{tag_width}' height='{tag_height}' fill='{specimen.shade.color()}' stroke-width='1'/>
+    """
   lettering = specimen.shade.lettering()
-  number = ink.label(point(0.0, 5.5), "{specimen.number}", 16.0, :bold, :middle, lettering)
-  ink.placed(at, [disc, number])
+  number = ink.label(point(0.0, 4.5), specimen.title(), 13.0, :bold, :middle, lettering)
+  ink.placed(at, [tag, number])
 }
 
 // Joins each stop to the next by a way that touches no lettering, and hides least of the pictures
@@ -96,59 +106,85 @@ fn find_legs(plan: FloorPlan, migration: Migration) -> List<Leg> {
 
   var legs = List.filled(points.size - 1, Leg { line: [] }), lines = List<List<Point>>()
   for i in List.filled_by(legs.size, n => n).sorted_by(n => points[n].distance(points[n + 1])) {
-    line = floor.way(points[i], points[i + 1])
-    if i < legs.size - 1 {
-      center = spot_for_number(line, lettering, obstacles, lines)
-      disc = Area { center, width: 2.0 * badge_radius, height: 2.0 * badge_radius }
-      floor.fence_off(disc)
-      lettering.push(disc)
-      obstacles.push(disc)
-      legs[i].disc = center
+    (from, to) = (points[i], points[i + 1])
+    legs[i] = if i < legs.size - 1 {
+      tagged_leg(floor, from, to, lettering, obstacles, lines)
+    } else {
+      Leg { line: floor.way(from, to) }
     }
 
+    if legs[i].tag is some(tag) {
+      floor.fence_off(tag)
+      lettering.push(tag)
+      obstacles.push(tag)
+    }
+
+    line = legs[i].line
     for step in line { floor.discourage(step.area(), 16.0, 14.0) }
     for end in [line[0], line[line.size - 1]] { floor.discourage(end.area(), 24.0, 80.0) }
     lines.push(line)
-    legs[i].line = line
   }
 
   legs
 }
 
-// Returns the best spot on a line for its number. Above all it has to hide nothing, and next to
-// keep off the other lines. Then it should be toward the middle, and as far as it can be from
-// everything.
-fn spot_for_number(
+// A way can be too short or too hemmed in for a tag. The arrow then bows out until there's room.
+fn tagged_leg(
+  floor: Floor,
+  from: Point,
+  to: Point,
+  lettering: [Area],
+  obstacles: [Area],
+  others: [List<Point>],
+) -> Leg {
+  var trodden = copy floor, detours = 0
+  loop {
+    line = trodden.way(from, to)
+    (tag, hides_nothing) = place_tag(line, lettering, obstacles, others)
+    if hides_nothing or detours == max_detours { return Leg { line, tag } }
+
+    for step in line { trodden.discourage(step.area(), 16.0, 14.0) }
+    detours += 1
+  }
+}
+
+// Returns the best spot on a line for its tag, and whether the tag hides nothing there, which
+// matters most. Next it has to keep off the other lines. Then it should be toward the middle, and
+// as far as it can be from everything.
+fn place_tag(
   line: [Point],
   lettering: [Area],
   obstacles: [Area],
   others: [List<Point>],
-) -> Point {
+) -> (Area, Bool) {
   (tail, tip) = (line[0], line[line.size - 1])
   ends = others.flat_map(other => [other[0], other[other.size - 1]])
   steps = others.flat_map(other => other)
   middle = line[line.size / 5..line.size - line.size / 4]
-  best = line.max_by(spot => {
-    is_alone = steps.all(step => step.distance(spot) > disc_to_other_leg)
-    hides_nothing = spot.distance(tip) > badge_radius + head_length
-      and spot.distance(tail) > badge_radius
-      and lettering.all(area => area.distance(spot) > badge_radius + gap + 1.0)
-      and (is_alone or ends.all(end => end.distance(spot) > disc_to_other_end))
-    gaps = obstacles.map(area => area.distance(spot)) + steps.map(step => step.distance(spot))
+  rated = line.map(spot => {
+    tag = tag_at(spot)
+    is_alone = steps.all(step => tag.distance(step) > tag_to_other_leg)
+    hides_nothing = tag.distance(tip) > head_length
+      and not tag.holds(tail)
+      and tag.corners().all(corner => 0.0 < corner.x < room_width)
+      and lettering.all(area => area.gap(tag) > gap + 1.0)
+      and (is_alone or ends.all(end => tag.distance(end) > tag_to_other_end))
+    gaps = obstacles.map(area => area.gap(tag)) + steps.map(step => tag.distance(step))
     room = gaps.min_by(each => each) else panic("the map is empty")
-    (hides_nothing, is_alone, middle.has(spot), room)
+    (tag, (hides_nothing, is_alone, middle.has(spot), room))
   })
 
-  best else panic("the leg is empty")
+  (tag, merits) = rated.max_by(each => each.1) else panic("the leg is empty")
+  (tag, merits.0)
 }
 
-// The arrow breaks off short of `other_discs`, so that a number only ever touches its own arrow.
-fn arrow(leg: Leg, other_discs: [Point]) -> Html {
+// The arrow breaks off short of `other_tags`, so that a number only ever touches its own arrow.
+fn arrow(leg: Leg, other_tags: [Area]) -> Html {
   line = leg.line
   pieces = line
-    .split_where(step => other_discs.any(disc => disc.distance(step) < disc_to_break))
+    .split_where(step => other_tags.any(tag => tag.distance(step) < tag_to_break))
     .filter(piece => piece.size > 1)
-  is_dotted = leg.disc is none
+  is_dotted = leg.tag is none
   (before, tip) = (line[line.size - 3], line[line.size - 1])
   neck = tip.toward(before, head_length / tip.distance(before))
   head = "M{tip}L{neck.aside(tip, head_reach)}L{neck.aside(tip, -head_reach)}Z"

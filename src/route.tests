@@ -1,4 +1,4 @@
-import ./lattice { room_height, room_width }
+import ./lattice { room_height }
 import ./specimens
 import ./survey
 
@@ -34,26 +34,26 @@ fn drawn_for(seed: Int) -> Text {
 }
 
 // Where the arrows' numbers are drawn, in the order of the legs.
-fn discs_for(seed: Int) -> List<Point> {
+fn tags_for(seed: Int) -> List<Area> {
   drawn_for(seed).split_text("translate(").filter_map(group => {
     (origin, contents) = group.cut_text(")'>\n")
-    if not (try contents).starts_with("<circle") { return none }
+    if not (try contents).starts_with("<rect class='tag'") { return none }
     (x, y) = origin.cut(' ')
-    point(try x.to_float(), try (try y).to_float())
+    tag_at(point(try x.to_float(), try (try y).to_float()))
   })
 }
 
 // Whether each number is on its own arrow, with a millimetre of blank between it and any other.
 fn has_one_arrow_to_a_number(seed: Int) -> Bool {
-  (discs, lines) = (discs_for(seed), inked_for(seed))
-  for i, disc in discs {
-    if discs[..i].any(other => other.distance(disc) <= 2.0 * badge_radius) { return false }
+  (tags, lines) = (tags_for(seed), inked_for(seed))
+  for i, tag in tags {
+    if tags[..i].any(other => other.gap(tag) == 0.0) { return false }
     for j, line in lines {
-      if line.any(step => step.distance(disc) < badge_radius + 4.0) != (i == j) { return false }
+      if line.any(step => tag.distance(step) < 4.0) != (i == j) { return false }
     }
   }
 
-  discs.size == 8 and lines.size == 9
+  tags.size == 8 and lines.size == 9
 }
 
 test "on these crowded maps, each number is on its own arrow and no other" {
@@ -61,13 +61,23 @@ test "on these crowded maps, each number is on its own arrow and no other" {
 }
 
 test "even where a map has no clear spot for it, a number is on its own arrow and no other" {
-  expect has_one_arrow_to_a_number(each(1532, 1572, 3918, 4599, 4853))
+  expect has_one_arrow_to_a_number(each(223, 1532, 1572, 2023, 3918, 4599, 4853))
 }
 
-test "in seed 3918, the arrows on each side of disc 4 break off to pass it" {
+test "in seed 2023, two arrows break off to pass a tag" {
   paths =
-    drawn_for(3918).split_text("class='leg' d='").list()[1..].map(rest => Text(rest.cut('\'').0))
+    drawn_for(2023).split_text("class='leg' d='").list()[1..].map(rest => Text(rest.cut('\'').0))
   expect paths.count(path => path.count("M") > 1) == 2
+}
+
+test "an arrow with no room for its tag bows out, so that the tag hides nothing and stays indoors" {
+  surveyed = survey.of_seed(each(7, 364, 918, 1262, 3174))
+  for leg in find_legs(surveyed.plan, surveyed.migration) {
+    tag = leg.tag else continue
+    expect not tag.holds(leg.line[0]) and tag.distance(leg.line[leg.line.size - 1]) > head_length
+    expect map.lettering(surveyed.plan).all(area => area.gap(tag) > gap)
+    expect tag.corners().all(corner => 0.0 < corner.x < room_width and 0.0 < corner.y < room_height)
+  }
 }
 
 test "on any map, each number is on its own arrow and no other" (seed: Int) {

@@ -121,6 +121,8 @@ pub data Specimen {
   load: Load,
 }
 
+pub fn Specimen.title(self) -> Text { "No. {@number}" }
+
 pub fn Specimen.common_name(self) -> Text { "{@owner}’s {@garment.title}" }
 
 spec fn has_each_shade_once(specimens: [Specimen]) -> Bool {

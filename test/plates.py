@@ -117,6 +117,16 @@ def lettering_box(text):
     return left, baseline - 0.76 * size, left + width, baseline + tails * size
 
 
+def box_of(rect):
+    (left, top), _, (right, bottom), _ = corners(rect)
+    return left, top, right, bottom
+
+
+def gap_between(box, other):
+    """From edge to edge. A point's box is `2 * point`."""
+    return math.hypot(*(max(box[axis] - other[axis + 2], 0, other[axis] - box[axis + 2]) for axis in (0, 1)))
+
+
 def is_clear_of(box, spots, gap):
     left, top, right, bottom = box
     near = [(x, y) for x, y in spots if left - gap < x < right + gap and top - gap < y < bottom + gap]

@@ -14,7 +14,8 @@ import subprocess
 import sys
 from concurrent.futures import ThreadPoolExecutor
 
-from plates import MM, classed, find_map, ink_along, is_inside, plate, points, position, printed, strokes, tagged
+from plates import (MM, box_of, classed, find_map, ink_along, is_clear_of, is_inside, plate, points, position,
+                    printed, strokes, tagged)
 
 FACES = ["Times New Roman", "DejaVu Serif"]
 
@@ -189,11 +190,11 @@ def check_rooms(sheet, labels):
 
 
 def along_arrows(sheet):
-    """For each arrow, spots on its line, but not under a disc."""
+    """For each arrow, spots on its line, but not under a tag."""
     drawn = find_map(sheet)
-    discs = list(map(position, tagged(drawn, "circle")))
+    tags = list(map(box_of, classed(drawn, "tag")))
     return [[spot for piece in strokes(arrow) for spot in list(ink_along(piece))[::2]
-             if all(math.dist(spot, disc) > 14 for disc in discs)]
+             if all(is_clear_of(tag, [spot], 2) for tag in tags)]
             for arrow in classed(drawn, "leg")]
 
 

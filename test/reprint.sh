@@ -20,4 +20,4 @@ check() {
 }
 
 check "1097599232 19183727"
-check "329127488 24347858" --answer
+check "4283223955 24433985" --answer

@@ -6,12 +6,13 @@ import math
 import re
 from collections import namedtuple
 
-from plates import (MM, classed, contrast, corners, find_map, gray, ink_along, is_clear_of, is_inside,
-                    length, lettering_box, nearest, plate, points, position, strokes, tagged, words)
+from plates import (MM, box_of, classed, contrast, corners, find_map, gap_between, gray, ink_along, is_clear_of,
+                    is_inside, length, lettering_box, nearest, plate, points, position, strokes, tagged, words)
 
 CROWDED = [1505, 2846, 4954, 12663, 14523, 15725, 20675, 30756]  # maps with little room for the route
-FULL = [1532, 1572, 3918, 4853]  # maps with no clear spot for one of its numbers
-SEEDS = [*range(150), *CROWDED, *FULL, 2027, -1, -2**63, 2**63 - 1]
+FULL = [223, 1532, 1572, 2023, 3918, 4853]  # maps with few clear spots for one of its numbers, or none
+TIGHT = [918, 3174]  # maps where an arrow has to bow out to carry its number
+SEEDS = [*range(150), *CROWDED, *FULL, *TIGHT, 2027, -1, -2**63, 2**63 - 1]
 
 # What this script goes by. Under each heading, plate I has to tell a reader the same.
 RULES = {
@@ -75,7 +76,7 @@ def read_specimen(card, sheet):
     [wash] = [position(text)[1] for text in tagged(card, "text") if text.text == "Washed in"]
     visits = [(position(text)[1], text.text) for text in tagged(card, "text") if is_place(text)]
     return {
-        "number": texts[0].rstrip("."),
+        "title": "No. " + texts[0].rstrip("."),
         "name": texts[2],
         "specks": specks,
         "color": color,
@@ -264,19 +265,23 @@ def read_arrows(drawn):
 
 
 def find_badges(drawn):
-    return [group for group in drawn if group.findall("{*}circle")]
+    return [group for group in drawn if classed(group, "tag")]
+
+
+def find_frames(drawn):
+    return [rect for rect in tagged(drawn, "rect") if rect.get("class") != "tag"]
 
 
 def read_lettering(drawn):
-    """Returns the box around every word and number on the map, but for those on the route's discs."""
-    on_discs = [text for badge in find_badges(drawn) for text in tagged(badge, "text")]
-    return {lettering_box(text): text.text for text in tagged(drawn, "text") if text not in on_discs}
+    """Returns the box around every word and number on the map, but for those on the route's tags."""
+    on_tags = [text for badge in find_badges(drawn) for text in tagged(badge, "text")]
+    return {lettering_box(text): text.text for text in tagged(drawn, "text") if text not in on_tags}
 
 
 def check_lettering_is_clear(answer):
     drawn = find_map(answer)
     ink = [spot for arrow in read_arrows(drawn) for spot in arrow]
-    frames = [spot for frame in map(corners, tagged(drawn, "rect")) for spot in ink_along(frame + frame[:1])]
+    frames = [spot for frame in map(corners, find_frames(drawn)) for spot in ink_along(frame + frame[:1])]
     for box, wording in read_lettering(drawn).items():
         assert is_clear_of(box, ink, 2), f"an arrow runs over {wording}"
         assert is_clear_of(box, frames, 2), f"a frame runs over {wording}"
@@ -285,34 +290,34 @@ def check_lettering_is_clear(answer):
 def check_breaks(answer):
     """An arrow only breaks off to pass another's number, and the eye has to be able to pick it up again."""
     drawn = find_map(answer)
-    discs = list(map(position, find_badges(drawn)))
+    tags = list(map(box_of, classed(drawn, "tag")))
     for pieces in map(strokes, classed(drawn, "leg")):
         assert all(sum(map(math.dist, piece, piece[1:])) >= 1.5 * MM for piece in pieces), "a piece is a speck"
         for before, after in zip(pieces, pieces[1:]):
             ends = [before[-1], after[0]]
-            assert any(all(math.dist(end, disc) <= 7.5 * MM for end in ends) for disc in discs), "a stray break"
+            assert any(all(gap_between(tag, 2 * end) <= 4.5 * MM for end in ends) for tag in tags), "a stray break"
 
 
 def check_badges(answer, legs, specimens):
-    """Each ride bears its load's number, on a disc of its shade."""
+    """Each ride bears its load's number, on a tag of its shade."""
     badges = find_badges(find_map(answer))
     assert len(badges) == len(specimens)
     for specimen, leg in zip(specimens, legs):
-        [badge] = [badge for badge in badges if words(badge) == [specimen["number"]]]
-        assert tagged(badge, "circle")[0].get("fill") == specimen["color"]
+        [badge] = [badge for badge in badges if words(badge) == [specimen["title"]]]
+        assert badge[0].get("fill") == specimen["color"]
         assert min(math.dist(position(badge), step) for step in leg) < 0.2
 
-    # A disc on a second arrow could belong to either. Nor may it hide a head or any lettering.
+    # A tag on a second arrow could belong to either. Nor may it hide a head or any lettering.
     drawn = find_map(answer)
     arrows, boxes = read_arrows(drawn), read_lettering(drawn)
     for specimen, leg, own in zip(specimens, legs, arrows):
-        [badge] = [badge for badge in badges if words(badge) == [specimen["number"]]]
-        center, radius = position(badge), length(badge[0], "r")
+        [badge] = [badge for badge in badges if words(badge) == [specimen["title"]]]
+        tag = box_of(badge[0])
         others = [spot for arrow in arrows if arrow is not own for spot in arrow]
-        assert min(math.dist(center, spot) for spot in others) >= radius + MM, "a disc is on two arrows"
-        assert math.dist(center, leg[-1]) >= radius + 10, "a disc hides its own arrow's head"
-        assert all(is_clear_of(box, [center], radius + 2) for box in boxes), "a disc hides lettering"
-        assert all(math.dist(center, position(other)) >= 2 * radius + 2 for other in badges if other is not badge)
+        assert is_clear_of(tag, others, MM), "a tag is on two arrows"
+        assert is_clear_of(tag, [leg[-1]], 10), "a tag hides its own arrow's head"
+        assert all(gap_between(tag, box) >= 2 for box in boxes), "a tag hides lettering"
+        assert all(gap_between(tag, box_of(other[0])) >= 2 for other in badges if other is not badge)
 
 
 def check_route(answer, specimens, crossings, undisturbed):
@@ -336,7 +341,7 @@ def check_route(answer, specimens, crossings, undisturbed):
     drawn = find_map(answer)
     spots = set(map(position, pictures(drawn)))
     framed = [{spot for spot in spots if is_inside(spot, corners(frame))}
-              for frame in tagged(drawn, "rect")]
+              for frame in find_frames(drawn)]
     assert framed == [{position(stop)} for stop in [first_washer, last_dryer, roost]]
 
     for specimen in specimens:
@@ -349,18 +354,25 @@ def check_itinerary(answer, specimens, shades, crossings):
     cells = words(table)[5:-1]
     rows = [cells[at:at + 6] for at in range(0, len(cells), 6)]
     moves = [f"changed loads at {place}" for place in crossings] + ["slipped out, and went to roost"]
-    assert rows == [[s["number"], shade, s["name"], *s["machines"], move]
+    assert rows == [[s["title"], shade, s["name"], *s["machines"], move]
                     for s, shade, move in zip(specimens, shades, moves)]
-    assert [disc.get("fill") for disc in tagged(table, "circle")] == [s["color"] for s in specimens]
+    assert [tag.get("fill") for tag in classed(table, "tag")] == [s["color"] for s in specimens]
 
 
 def check_numbers_in_gray(answer):
-    """Each number stands out from its disc or porthole, as far as render.py asks of plate I's labels."""
-    discs = [group for group in tagged(answer, "g") if group.findall("{*}circle")]
-    assert len(discs) == 16
-    for *shapes, number in [*discs, *read_machines(answer).values()]:
+    """Each number stands out from its tag or porthole, as far as render.py asks of plate I's labels."""
+    badges = find_badges(find_map(answer)) + find_badges(classed(answer, "itinerary")[0])
+    assert len(badges) == 16
+    for *shapes, number in [*badges, *read_machines(answer).values()]:
         ground = [shape for shape in shapes if shape.get("fill") != "none"][-1]
         assert abs(gray(number.get("fill")) - gray(ground.get("fill"))) >= 96, "a number is faint in gray"
+
+
+def check_kinds_of_number(answer):
+    """Without color, a specimen's number is known by its "No." and its oblong. A bare one is a machine's."""
+    assert all(length(tag, "width") >= 1.5 * length(tag, "height") for tag in classed(answer, "tag"))
+    on_machines = {position(tagged(machine, "text")[0]) for machine in read_machines(answer).values()}
+    assert {position(text) for text in tagged(answer, "text") if re.fullmatch(r"\d", text.text)} == on_machines
 
 
 def check_story(answer, undisturbed, habitat):
@@ -394,6 +406,7 @@ def check(seed):
     check_route(answer, specimens, crossings, undisturbed)
     check_itinerary(answer, specimens, shades, crossings)
     check_numbers_in_gray(answer)
+    check_kinds_of_number(answer)
     check_life_size(answer)
     check_whole_sock(answer)
     return habitats[undisturbed].cover
