@@ -1,23 +1,34 @@
 import cli
 import io
 import ./answer_plate
+import ./hints
 import ./puzzle_plate
 import ./survey
 
+type HintCount = Int where it >= 1, "must be at least 1"
+
 // Draws a field guide plate of an invented launderette, as an SVG, with a red sock to track down.
 data Options {
-  seed: Int,       // a signed 64-bit number; the same one always gives the same plates
-  answer: Bool,    // draw the second plate, which reveals the route and the sock
-  out: cli.File?,  // save the plate here, and don't print it
-}
+  seed: Int,         // a signed 64-bit number; the same one always gives the same plates
+  answer: Bool,      // draw the second plate, which reveals the route and the sock
+  hint: HintCount?,  // print the first N hints, in place of a plate
+  out: cli.File?,    // save the plate or the hints here, and don't print them
+} where not answer or hint is none, "--hint can't be used with --answer"
 
-Options is cli.Cli { seed as "SEED", out as "-o --out FILE" }
+Options is cli.Cli { seed as "SEED", hint as "--hint N", out as "-o --out FILE" }
 
 fn main() -> u8 {
   options = cli.read<Options>("red-sock") catch e { return cli.report(e) }
   surveyed = survey.of_seed(options.seed)
-  plate = if options.answer { answer_plate.draw(surveyed) } else { puzzle_plate.draw(surveyed) }
-  io.save_or_print(options.out?.path(), add => add(plate)) catch e {
+  output = if options.hint is some(count) {
+    hints.all(surveyed).first_items(count).map(hint => "{hint}\n").join("")
+  } else if options.answer {
+    answer_plate.draw(surveyed)
+  } else {
+    puzzle_plate.draw(surveyed)
+  }
+
+  io.save_or_print(options.out?.path(), add => add(output)) catch e {
     return io.report(1, "red-sock: {e}")
   }
 

@@ -43,3 +43,43 @@ test "a plate that can't be saved is reported" with scenarios {
     expect refused.exit_code == 1 and refused.stderr.contains("no such file or folder")
   })
 }
+
+test "--hint prints the first hints, in place of a plate" with scenarios {
+  with_tool(() => {
+    stdout = """
+      Darkest to palest: 5, 8, 7, 6, 2, 3, 1, 4.
+      No. 5 passed the sock to No. 8 at Basket A.
+      No. 8 passed the sock to No. 7 at Table X.
+
+      """
+    expect run_command("2027 --hint 3") == CommandResult { stdout }
+    expect run_command("2027 --hint 3 --out hints.txt") == CommandResult {}
+    expect read_file("hints.txt") == stdout
+  })
+}
+
+test "a number beyond the last hint gives them all" with scenarios {
+  with_tool(() => {
+    stdout = """
+      Darkest to palest: 7, 1, 6, 4, 3, 2, 5, 8.
+      No. 7 passed the sock to No. 1 at Table Y.
+      No. 1 passed the sock to No. 6 at Basket B.
+      No. 6 passed the sock to No. 4 at Table Z.
+      No. 4 passed the sock to No. 3 at Basket D.
+      No. 3 passed the sock to No. 2 at Basket A.
+      No. 2 passed the sock to No. 5 at Basket C.
+      No. 5 passed the sock to No. 8 at Table X.
+
+      """
+    expect run_command("1 --hint {each(8, 99, Int.max_value())}") == CommandResult { stdout }
+  })
+}
+
+test "a bad number of hints, or hints with the answer, is refused" with scenarios {
+  with_tool(() => {
+    rest = each("0", "-1", "1.5", "few", "9223372036854775808", "", "2 --answer")
+    refused = run_command("7 --out hints.txt --hint {rest}")
+    expect refused.exit_code == 2 and refused.stdout == "" and refused.stderr.contains("--hint")
+    expect read_file("hints.txt") is none
+  })
+}
