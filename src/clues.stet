@@ -20,12 +20,15 @@ pub fn Place.title(self) -> Text {
   if @is_basket { "Basket {@letter}" } else { "Table {@letter}" }
 }
 
+// A load's position in the order of washing.
+pub type Wash = Int where 0 <= it < wash_count
+
 pub type Washer = Int where 1 <= it <= washer_count
 pub type Dryer = Int where 1 <= it <= dryer_count
 
 // One customer's washing. It's sorted before its wash at the table where it's folded afterward.
 pub data Load { came_in: Place, washer: Washer, dryer: Dryer, folded_at: Place, left_in: Place }
-  where came_in.is_basket and not folded_at.is_basket and left_in.is_basket
+  where came_in.is_basket and not folded_at.is_basket and left_in.is_basket and left_in != came_in
 
 pub fn Load.could_gain_sock_at(self, place: Place) -> Bool {
   place == @came_in or place == @folded_at

@@ -1,0 +1,74 @@
+// What plate I tells a reader who has ordered the shades. It never holds a blotted letter, so
+// nothing that's drawn or deduced from it can give one away.
+import ./clues { Load, Place, Wash, wash_count }
+
+// The three things that a specimen's notes say about baskets and tables.
+pub table Topic | is_basket: Bool {
+  came_in       | true
+  folded_at     | false
+  left_in       | true
+}
+
+pub data Entry { wash: Wash, topic: Topic }
+
+// The places that this entry could name, before any rule is thought of.
+pub fn Entry.letters(self) -> List<Place> {
+  Place.all.filter(place => place.is_basket == @topic.is_basket)
+}
+
+// A load's entries. Each is none while it's blotted.
+pub data Notes { came_in: Place?, folded_at: Place?, left_in: Place? }
+
+pub fn notes_of(load: Load) -> Notes {
+  Notes { came_in: load.came_in, folded_at: load.folded_at, left_in: load.left_in }
+}
+
+pub fn Notes.on(self, topic: Topic) -> Place? {
+  match topic {
+    :came_in => @came_in
+    :folded_at => @folded_at
+    :left_in => @left_in
+  }
+}
+
+pub fn Notes.with_letter(self, topic: Topic, letter: Place?) -> Notes {
+  match topic {
+    :came_in => Notes { ..self, came_in: letter }
+    :folded_at => Notes { ..self, folded_at: letter }
+    :left_in => Notes { ..self, left_in: letter }
+  }
+}
+
+pub fn Notes.names(self, place: Place) -> Bool {
+  @came_in == place or @folded_at == place or @left_in == place
+}
+
+// How many loads used each basket and table.
+pub type Census { figures: List<Int> }
+
+pub fn Census.new(loads: [Load]) -> Census {
+  Census { figures: Place.all.map(place => loads.count(load => load.used(place))) }
+}
+
+pub fn Census.at(self, place: Place) -> Int { @figures[Int(place)] }
+
+// `notes` is in the order of washing.
+pub data Evidence { notes: List<Notes>, census: Census? = none } where notes.size == wash_count
+
+// The notes in full, with no other clue.
+pub fn unblotted(loads: [Load]) -> Evidence {
+  Evidence { notes: loads.map(load => notes_of(load)) }
+}
+
+pub fn Evidence.letter(self, entry: Entry) -> Place? { @notes[entry.wash].on(entry.topic) }
+
+// Pencils a letter in, or blots one out.
+pub fn Evidence.write(edit self, entry: Entry, letter: Place?) {
+  @notes[entry.wash] = @notes[entry.wash].with_letter(entry.topic, letter)
+}
+
+pub fn all_entries() -> List<Entry> {
+  List.filled_by(3 * wash_count, i => Entry { wash: i / 3, topic: Topic.all[i % 3] })
+}
+
+pub fn Evidence.blots(self) -> List<Entry> { all_entries().filter(entry => @letter(entry) is none) }
