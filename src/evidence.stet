@@ -43,6 +43,8 @@ pub fn Notes.names(self, place: Place) -> Bool {
   @came_in == place or @folded_at == place or @left_in == place
 }
 
+pub fn Notes.is_blank(self) -> Bool { @came_in is none and @folded_at is none and @left_in is none }
+
 // How many loads used each basket and table.
 pub type Census { figures: List<Int> }
 
