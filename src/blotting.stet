@@ -6,12 +6,15 @@ import random { Rng }
 import ./clues { Place, wash_count }
 import ./deducing
 import ./evidence { Census, Entry, Evidence, Topic }
+import ./floor_plan { FloorPlan, Wall }
+import ./sightings { Sighting }
 import ./survey { Survey }
 
 // Striking off what neighbors visibly share leaves at least `min_habitats`.
-pub table Level | blots: Size | min_habitats: Size {
-  easy          | 0           | 1
-  medium        | 6           | 4
+pub table Level | blots: Size | sightings: Size | min_habitats: Size {
+  easy          | 0           | 0               | 1
+  medium        | 6           | 0               | 4
+  hard          | 12          | 3               | 6
 }
 
 // Returns what plate I shows at this level.
@@ -22,18 +25,42 @@ pub fn blot(survey: Survey, level: Level) -> Evidence {
 
   var rng = random.stream(survey.seed, Int(level))
   loop {
-    proposed = propose(edit rng, Evidence { ..whole, census: Census(loads) }, level)
+    var proposed = Evidence { ..whole, census: Census(loads) }, entries = evidence.all_entries()
+    rng.shuffle(edit entries)
+    add_sightings(edit rng, edit proposed, entries, survey.plan, level.sightings)
+    add_blots(edit proposed, entries, level.blots)
     if is_puzzle(proposed, level) { return proposed }
   }
 }
 
-// Blots entries in a random order, passing over any that would make a reader guess. It can run out
-// of entries before it has enough.
-fn propose(edit rng: Rng, whole: Evidence, level: Level) -> Evidence {
-  var entries = evidence.all_entries(), printed = copy whole
-  rng.shuffle(edit entries)
+// Blots one entry on each of `count` specimens, and gives it a sighting that doesn't settle it
+// alone.
+fn add_sightings(
+  edit rng: Rng,
+  edit printed: Evidence,
+  entries: [Entry],
+  plan: FloorPlan,
+  count: Size,
+) {
+  for blot in entries {
+    if printed.sightings.size == count { break }
+    if printed.sightings.any(other => other.blot.wash == blot.wash) { continue }
+
+    truth = printed.letter(blot) else panic("only sighted entries are blotted so far")
+    sighting = Sighting(plan, blot, truth, Wall.all[rng.below(Wall.all.size)])
+    letters = blot.letters()
+    if 2 <= letters.count(letter => sighting.places.has(letter)) < letters.size {
+      printed.write(blot, none)
+      printed.sightings.push(sighting)
+    }
+  }
+}
+
+// Blots entries in turn until there are `count` blots, passing over any that would make a reader
+// guess. It can run out of entries first.
+fn add_blots(edit printed: Evidence, entries: [Entry], count: Size) {
   for entry in entries {
-    if printed.blots().size == level.blots { break }
+    if printed.blots().size == count { break }
 
     var harder = copy printed
     harder.write(entry, none)
@@ -41,14 +68,23 @@ fn propose(edit rng: Rng, whole: Evidence, level: Level) -> Evidence {
       printed = harder
     }
   }
-
-  printed
 }
 
 fn is_puzzle(printed: Evidence, level: Level) -> Bool {
   printed.blots().size == level.blots
+    and printed.sightings.size == level.sightings
     and habitats_left(printed) >= level.min_habitats
     and deducing.is_ambiguous(Evidence { ..printed, census: none })
+    and (printed.sightings.is_empty() or needs_its_sightings(printed))
+}
+
+// Each sighting rules out a letter that nothing else on the plate does at once, and more than one
+// filling fits without them.
+fn needs_its_sightings(printed: Evidence) -> Bool {
+  unsighted = Evidence { ..printed, sightings: [] }
+  printed.sightings.all(sighting => {
+    deducing.open_letters(unsighted, sighting.blot).any(letter => not sighting.places.has(letter))
+  }) and deducing.is_ambiguous(unsighted)
 }
 
 // How many habitats are left after striking off what neighbors visibly share.

@@ -3,9 +3,11 @@
 import ./clues { Place, Wash, wash_count }
 import ./evidence { Entry, Evidence, Notes }
 
-// What a letter would break. A `pair` is the load of that wash and the next one.
+// What a letter would break. A `pair` is the load of that wash and the next one, and a `sighting`
+// is a position in the evidence's list.
 pub type Objection =
   | same_basket
+  | sighted(sighting: Int)
   | wrong_time(pair: Wash)
   | met_twice(pair: Wash)
   | never_met(pair: Wash)
@@ -55,6 +57,10 @@ pub fn objection(known: Evidence, blot: Entry, letter: Place) -> Objection? {
   notes[wash] = notes[wash].with_letter(blot.topic, letter)
 
   if are_same(notes[wash].came_in, notes[wash].left_in) { return :same_basket }
+  for i, sighting in known.sightings {
+    if sighting.blot == blot and not sighting.places.has(letter) { return :sighted(i) }
+  }
+
   if wash > 0 and objection_to_pair(notes, wash - 1) is some(found) { return found }
   if wash < wash_count - 1 and objection_to_pair(notes, wash) is some(found) { return found }
   if known.census is some(census) and notes.count(each => each.names(letter)) > census.at(letter) {

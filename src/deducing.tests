@@ -1,5 +1,7 @@
 import ./clues { Load }
 import ./evidence { Census, Topic }
+import ./sightings { Sighting }
+import ./survey
 
 // The sock crosses at A, Y, D, B, X, C and Z.
 const solved = "EXA AYB CYD DZB BXE AXC CZD AZB"
@@ -62,6 +64,15 @@ test "the sock never changes loads twice at one place" {
 test "a place can't have more loads than the census gives it" {
   known = with_census("?XA AYB CYD DZB BXE AXC CZD AZB")
   expect try_letter(known, 'C') == :over_census and try_letter(known, 'E') is none
+}
+
+test "a sighting rules out letters of its own blot, and of no other" {
+  // On this map, Basket E touches the south wall, and Basket C doesn't.
+  plan = survey.of_seed(2027).plan
+  var known = bare("?XA AYB CYD DZB BXE AXC ?ZD AZB")
+  known.sightings.push(Sighting(plan, known.blots()[0], :basket_e, :south))
+  expect try_letter(known, 'C') == :sighted(0) and try_letter(known, 'E') is none
+  expect objection(known, known.blots()[1], :basket_c) is none
 }
 
 test "a blot that has to wait for another comes after it" {

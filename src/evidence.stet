@@ -1,12 +1,13 @@
 // What plate I tells a reader who has ordered the shades. It never holds a blotted letter, so
 // nothing that's drawn or deduced from it can give one away.
 import ./clues { Load, Place, Wash, wash_count }
+import ./sightings { Sighting }
 
 // The three things that a specimen's notes say about baskets and tables.
-pub table Topic | is_basket: Bool {
-  came_in       | true
-  folded_at     | false
-  left_in       | true
+pub table Topic | is_basket: Bool | verb: Str {
+  came_in       | true            | "came in"
+  folded_at     | false           | "used"
+  left_in       | true            | "left in"
 }
 
 pub data Entry { wash: Wash, topic: Topic }
@@ -55,7 +56,8 @@ pub fn Census.new(loads: [Load]) -> Census {
 pub fn Census.at(self, place: Place) -> Int { @figures[Int(place)] }
 
 // `notes` is in the order of washing.
-pub data Evidence { notes: List<Notes>, census: Census? = none } where notes.size == wash_count
+pub data Evidence { notes: List<Notes>, census: Census? = none, sightings: List<Sighting> = [] }
+  where notes.size == wash_count
 
 // The notes in full, with no other clue.
 pub fn unblotted(loads: [Load]) -> Evidence {

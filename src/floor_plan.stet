@@ -32,6 +32,7 @@ const bank_names: List<Text> = ["Great Washer Bank", "Lesser Washer Bank"]
 // side.
 pub data Habitat {
   name: Text,
+  cell: Cell,
   outline: List<Point>,
   name_area: Area,
   place: Place,
@@ -39,6 +40,18 @@ pub data Habitat {
   cover: Cover,
   cover_area: Area,
   is_cover_left: Bool,
+}
+
+// The back wall is the north one, at the top of the map.
+pub type Wall = north | south | east | west
+
+pub fn Habitat.touches(self, wall: Wall) -> Bool {
+  match wall {
+    :north => @cell.row == 0
+    :south => @cell.row == lattice.rows - 1
+    :east => @cell.column == lattice.columns - 1
+    :west => @cell.column == 0
+  }
 }
 
 // A row of washers in a pool of their own making, and the stream that drains it to the door.
@@ -233,6 +246,7 @@ fn settle(edit rng: Rng, ground: Lattice, cells: [Cell]) -> List<Habitat> {
     up = if is_cover_above { -1.0 } else { 1.0 }
     habitats.push(Habitat {
       name: names[i],
+      cell,
       outline: ground.outline(cell),
       name_area: Area {
         center: center.moved(jitter(edit rng, 8.0), -8.0 * up),

@@ -42,3 +42,24 @@ test "every stream reaches the door" (seed: Int) {
     expect bank.stream[bank.stream.size - 1].distance(plan.door) < 0.01
   }
 }
+
+test "a habitat runs along each wall that it touches, and keeps well away from the rest" (
+  seed: Int,
+) {
+  for habitat in plan_for(seed).habitats {
+    for wall in Wall.all {
+      gaps = habitat.outline.map(step => match wall {
+        :north => step.y
+        :south => lattice.room_height - step.y
+        :east => lattice.room_width - step.x
+        :west => step.x
+      })
+
+      expect if habitat.touches(wall) {
+        gaps.count(gap => gap < 0.01) > 10
+      } else {
+        gaps.all(gap => gap > 150.0)
+      }
+    }
+  }
+}

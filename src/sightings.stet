@@ -1,0 +1,30 @@
+// A sighting tells of a blot, by whether its basket's or table's habitat touches a wall.
+import ./clues { Place }
+import ./evidence { Entry }
+import ./floor_plan { FloorPlan, Wall }
+import ./specimens { Specimen }
+
+// `places` has what a reader finds on the map: every basket and table that answers the description.
+pub type Sighting {
+  pub readonly blot: Entry,
+  pub readonly wall: Wall,
+  pub readonly touches: Bool,
+  pub readonly places: List<Place>,
+}
+
+// Describes `truth`, which is the letter under the blot.
+pub fn Sighting.new(plan: FloorPlan, blot: Entry, truth: Place, wall: Wall) -> Sighting {
+  touches = plan.habitat_of(truth).touches(wall)
+  places = Place.all.filter(place => plan.habitat_of(place).touches(wall) == touches)
+  Sighting { blot, wall, touches, places }
+}
+
+// What's said of the habitat.
+pub fn Sighting.description(self) -> Text {
+  "{if @touches { "touches" } else { "does not touch" }} the {@wall.name} wall"
+}
+
+pub fn Sighting.sentence(self, specimen: Specimen) -> Text {
+  kind = if @blot.topic.is_basket { "basket" } else { "table" }
+  "{specimen.title()} {@blot.topic.verb} a {kind} whose habitat {@description()}."
+}
