@@ -1,14 +1,42 @@
-// The foot of plate I: how to track the sock, and a scale of shades to pencil the trail on. It's
-// the same for every seed.
+// The foot of plate I: how to track the sock, and a scale of shades to pencil the trail on. Where
+// notes are blotted, it has more rules, and the census.
 import markup
+import ./clues { Place }
+import ./evidence { Census, Evidence }
 import ./geometry { point }
 import ./ink { label, stroke }
 import ./shades { Shade }
 import ./stipple
 
 const width = 860.0
-const column_width = 270.0
-const text_size = 15.0
+
+// The last four are baselines, measured down from the top of the key.
+data Layout {
+  column_width: F64,
+  text_size: F64,
+  heading: F64,
+  first_line: F64,
+  shade_names: F64,
+  last_line: F64,
+}
+
+const roomy = Layout {
+  column_width: 270.0,
+  text_size: 15.0,
+  heading: 27.0,
+  first_line: 49.0,
+  shade_names: 180.0,
+  last_line: 312.0,
+}
+
+const close = Layout {
+  column_width: 204.0,
+  text_size: 13.5,
+  heading: 21.0,
+  first_line: 39.0,
+  shade_names: 210.0,
+  last_line: 328.0,
+}
 
 const steps: List<(Text, Text)> = [
   (
@@ -31,19 +59,70 @@ const steps: List<(Text, Text)> = [
   ),
 ]
 
+// The same steps with every rule that a reader needs for the blots, and one more step for those.
+fn blotted_steps(has_sightings: Bool) -> List<(Text, Text)> {
+  sightings = if has_sightings { " Each sighting is true." } else { "" }
+  [
+    steps[0],
+    (
+      "Trace the migration",
+      "Each load shared just one basket or table with the next one paler, and there the sock "
+        + "crossed over. Loads meet after the earlier one’s wash and before the later one’s, never "
+        + "inside a machine. The sock never changes loads twice at one place. Write the letters "
+        + "in the rings.",
+    ),
+    (
+      "Restore the blots",
+      "Each blot hides one letter. A load is sorted and folded at one table. No load leaves in the "
+        + "basket it came in. The census says how many of the eight loads used each place, blotted "
+        + "or not.{sightings} Never guess: at some blot, every letter but one breaks a rule or "
+        + "a clue.",
+    ),
+    steps[2],
+  ]
+}
+
 // The origin is the top left corner.
-pub fn draw() -> Html {
+pub fn draw(printed: Evidence) -> Html {
   var parts = List.filled(1, stroke("M0 0h{width}M0 3h{width}", 0.5))
-  for i, (title, instruction) in steps {
-    at = point(F64(i) * (width - column_width) / 2.0, 27.0)
-    parts.push(label(at, title, 14.0, :capitals))
-    parts.push(ink.paragraph(at.moved(0.0, 22.0), instruction, column_width, text_size))
+  layout = if printed.census is none { roomy } else { close }
+  if printed.census is some(census) {
+    parts.append(instructions(blotted_steps(not printed.sightings.is_empty()), layout))
+    parts.push(ink.placed(point(0.0, 184.0), [figures(census)]))
+  } else {
+    parts.append(instructions(steps, layout))
   }
 
-  parts.push(ink.placed(point(0.0, 180.0), [scale()]))
-  parts.push(label(point(150.0, 312.0), "The sock now roosts", 18.0, :italic))
-  parts.push("<path d='M306 313h400' stroke-dasharray='0.1 5' stroke-width='1.2'/>\n")
+  parts.push(ink.placed(point(0.0, layout.shade_names), [scale()]))
+  parts.push(label(point(150.0, layout.last_line), "The sock now roosts", 18.0, :italic))
+  parts.push(
+    "<path d='M306 {layout.last_line + 1.0}h400' stroke-dasharray='0.1 5' stroke-width='1.2'/>\n"
+  )
   Html.join(parts)
+}
+
+fn instructions(columns: [(Text, Text)], layout: Layout) -> List<Html> {
+  Layout { column_width, text_size, .. } = layout
+  var parts = List<Html>()
+  for i, (title, instruction) in columns {
+    x = F64(i) * (width - column_width) / F64(columns.size - 1)
+    parts.push(label(point(x, layout.heading), title, text_size - 1.0, :capitals))
+    parts.push(ink.paragraph(point(x, layout.first_line), instruction, column_width, text_size))
+  }
+
+  parts
+}
+
+// One line between two rules, with its baseline at the origin.
+fn figures(census: Census) -> Html {
+  var parts = List.filled(1, stroke("M0-17h{width}M0 8h{width}", 0.5))
+  parts.push(label(point(0.0, 0.0), "Census of loads", 12.5, :capitals))
+  for i, place in Place.all {
+    at = point(152.0 + 91.0 * F64(i), 0.0)
+    parts.push(label(at, "{place.title()}: {census.at(place)}", 14.5, :bold))
+  }
+
+  "<g class='census'>\n{parts}</g>\n"
 }
 
 // Each shade has a box for a specimen's number, with a ring on the way to the next for a crossing.
@@ -68,7 +147,13 @@ fn scale() -> Html {
 
 test "the instructions fit above the scale" {
   for (_, instruction) in steps {
-    expect ink.wrap(instruction, column_width, text_size, :roman).size <= 6
+    expect ink.wrap(instruction, roomy.column_width, roomy.text_size, :roman).size <= 6
+  }
+}
+
+test "the instructions for blotted notes fit above the census" {
+  for (_, instruction) in blotted_steps(each(false, true)) {
+    expect ink.wrap(instruction, close.column_width, close.text_size, :roman).size <= 8
   }
 }
 

@@ -83,3 +83,23 @@ test "a bad number of hints, or hints with the answer, is refused" with scenario
     expect read_file("hints.txt") is none
   })
 }
+
+test "easy is the default, and the other levels name themselves on plate I" with scenarios {
+  with_tool(() => {
+    expect run_command("2027 --level easy") == run_command("2027")
+    level = each("medium", "hard")
+    expect run_command("2027 --level {level} --out puzzle.svg") == CommandResult {}
+    plate = read_file("puzzle.svg") else panic("nothing was saved")
+    expect plate.contains(">PLATE I · SURVEY NO. 2027 · {level.upper_ascii()}<")
+    expect plate.contains("class='blot'") and plate.contains("class='census'")
+    expect plate.count(">Sighting: No. ") == if level == "hard" { 3 } else { 0 }
+  })
+}
+
+test "an unknown level is refused" with scenarios {
+  with_tool(() => {
+    refused = run_command("7 --out plate.svg --level {each("fiendish", "Hard", "1", "")}")
+    expect refused.exit_code == 2 and refused.stdout == "" and refused.stderr.contains("--level")
+    expect read_file("plate.svg") is none
+  })
+}

@@ -1,6 +1,9 @@
 // Plate I, the puzzle.
 import markup
+import ./blotting { Level }
 import ./cards
+import ./clues
+import ./evidence { Evidence }
 import ./geometry { point }
 import ./ink { label }
 import ./key
@@ -10,19 +13,25 @@ import ./survey { Survey }
 
 const middle = 840.0
 
-pub fn draw(survey: Survey) -> Text {
+pub fn draw(survey: Survey, level: Level, printed: Evidence) -> Text {
   // The migration is the answer, so nothing on this plate is drawn from it.
-  ink.sheet("Range of the Red Sock, survey {survey.seed}, plate I", [
-    heading(survey.seed, survey.launderette),
-    specimen_columns(survey.specimens),
+  ink.sheet("Range of the Red Sock, survey {survey.seed}{level.suffix(", ")}, plate I", [
+    heading(survey.seed, level, survey.launderette),
+    specimen_columns(survey.specimens, printed),
     ink.placed(point(420.0, 168.0), [map.draw(survey.plan, survey.seed)]),
-    ink.placed(point(410.0, 815.0), [key.draw()]),
+    ink.placed(point(410.0, 815.0), [key.draw(printed)]),
   ])
 }
 
-fn heading(seed: Int, launderette: Str) -> Html {
+fn heading(seed: Int, level: Level, launderette: Str) -> Html {
   Html.join([
-    label(point(middle, 64.0), "Plate I · Survey No. {seed}", 13.0, :capitals, :middle),
+    label(
+      point(middle, 64.0),
+      "Plate I · Survey No. {seed}{level.suffix(" · ")}",
+      13.0,
+      :capitals,
+      :middle,
+    ),
     label(point(middle, 110.0), "Range of the Red Sock", 42.0, :capitals, :middle),
     label(
       point(middle, 139.0),
@@ -35,12 +44,12 @@ fn heading(seed: Int, launderette: Str) -> Html {
 }
 
 // Four specimens go down each side of the map.
-fn specimen_columns(specimens: [Specimen]) -> Html {
+fn specimen_columns(specimens: [Specimen], printed: Evidence) -> Html {
   var parts = List<Html>()
   for i, specimen in specimens {
     corner = point(if i < 4 { 52.0 } else { 1292.0 }, 46.0 + cards.height * F64(i % 4))
     if i % 4 > 0 { parts.push(ink.stroke("M{corner}h{cards.width}", 0.5)) }
-    parts.push(ink.placed(corner, [cards.draw(specimen)]))
+    parts.push(ink.placed(corner, [cards.draw(specimen, printed)]))
   }
 
   Html.join(parts)
@@ -50,5 +59,24 @@ test "the plate shows nothing of the migration but what the specimens say" {
   honest = survey.of_seed(each(0..4))
   other = survey.of_seed(4).migration
   expect other.crossings != honest.migration.crossings
-  expect draw(Survey { ..honest, migration: other }) == draw(honest)
+  level = each(Level.all)
+  printed = blotting.blot(honest, level)
+  expect draw(Survey { ..honest, migration: other }, level, printed) == draw(honest, level, printed)
+}
+
+test "the plate would be the same, byte for byte, whatever letters were under its blots" {
+  honest = survey.of_seed(each(0..4))
+  level = each(Level.medium, Level.hard)
+  printed = blotting.blot(honest, level)
+  var forged = copy honest
+  for edit specimen in forged.specimens {
+    specimen.load = clues.Load {
+      ..specimen.load,
+      came_in: :basket_a,
+      folded_at: :table_x,
+      left_in: :basket_b,
+    }
+  }
+
+  expect draw(forged, level, printed) == draw(honest, level, printed)
 }
