@@ -1,6 +1,8 @@
 // Plate II, the answer.
 import markup
+import ./blotting { Level }
 import ./clues { Migration }
+import ./evidence { Entry, Evidence }
 import ./floor_plan { Cover }
 import ./geometry { point }
 import ./ink { label }
@@ -12,12 +14,18 @@ import ./survey { Survey }
 
 const middle = 490.0
 
-pub fn draw(survey: Survey) -> Text {
+pub fn draw(survey: Survey, level: Level, printed: Evidence) -> Text {
   Survey { seed, migration, plan, .. } = survey
   washed = specimens.in_wash_order(survey.specimens)
   roost = survey.roost()
-  ink.sheet("Range of the Red Sock, survey {seed}, plate II", [
-    label(point(middle, 64.0), "Plate II · Survey No. {seed}", 13.0, :capitals, :middle),
+  ink.sheet("Range of the Red Sock, survey {seed}{level.suffix(", ")}, plate II", [
+    label(
+      point(middle, 64.0),
+      "Plate II · Survey No. {seed}{level.suffix(" · ")}",
+      13.0,
+      :capitals,
+      :middle,
+    ),
     label(point(middle, 110.0), roost.cover.title, 36.0, :capitals, :middle),
     label(
       point(middle, 139.0),
@@ -29,6 +37,7 @@ pub fn draw(survey: Survey) -> Text {
     ink.placed(point(70.0, 168.0), [map.draw(plan, seed), route.draw(plan, migration, washed)]),
     ink.placed(point(60.0, 815.0), [itinerary(migration, washed)]),
     portrait(survey.variety, roost.cover),
+    restorations(printed.blots(), washed),
   ])
 }
 
@@ -46,6 +55,20 @@ fn portrait(variety: sock.Variety, cover: Cover) -> Html {
     label(point(1290.0, 1108.0), "Taken alive {cover.title.lower_ascii()}.", 18.0, :roman, :middle),
     label(point(1290.0, 1133.0), cover.finding, 18.0, :italic, :middle),
   ])
+}
+
+// What was under each blot, in the order of plate I's cards. It goes below the sock's description.
+fn restorations(blots: [Entry], washed: [Specimen]) -> Html {
+  if blots.is_empty() { return "" }
+
+  var parts = List.filled(1, label(point(970.0, 420.0), "The blots, restored", 14.0, :capitals))
+  for i, blot in blots.sorted_by(blot => washed[blot.wash].number) {
+    specimen = washed[blot.wash]
+    line = blot.statement(specimen, blot.topic.of(specimen.load))
+    parts.push(label(point(970.0, 446.0 + 21.0 * F64(i)), line, 16.0))
+  }
+
+  "<g class='restored'>\n{parts}</g>\n"
 }
 
 // Ten centimetres, so that a reader can check the printout.
@@ -102,10 +125,23 @@ fn itinerary(migration: Migration, washed: [Specimen]) -> Html {
 
 test "the plate names the roost, and lists the crossings in order" {
   surveyed = survey.of_seed(each(0..5))
-  plate = draw(surveyed)
+  level = each(Level.all)
+  plate = draw(surveyed, level, blotting.blot(surveyed, level))
   roost = surveyed.plan.habitat_of(surveyed.migration.roost)
   expect plate.contains(">{roost.cover.title.upper_ascii()}<")
 
   listed = plate.split_text(">changed loads at ").map(rest => Text(rest.cut('<').0))
   expect listed[1..] == surveyed.migration.crossings.map(place => place.title())
+}
+
+test "the plate names a harder level, and restores each of its blots" {
+  surveyed = survey.of_seed(2027)
+  plate = draw(surveyed, :hard, blotting.blot(surveyed, :hard))
+  expect plate.contains(">PLATE II · SURVEY NO. 2027 · HARD<")
+
+  list = plate.cut_text("class='restored'").1 else panic("nothing is restored")
+  expect list.count(">No. ") == 12
+  expect list.contains(
+    each(">No. 5 came in Basket D<", ">No. 2 used Table X<", ">No. 1 left in Basket D<")
+  )
 }

@@ -2,6 +2,7 @@
 // nothing that's drawn or deduced from it can give one away.
 import ./clues { Load, Place, Wash, wash_count }
 import ./sightings { Sighting }
+import ./specimens { Specimen }
 
 // The three things that a specimen's notes say about baskets and tables.
 pub table Topic | is_basket: Bool | verb: Str {
@@ -10,11 +11,24 @@ pub table Topic | is_basket: Bool | verb: Str {
   left_in       | true            | "left in"
 }
 
+pub fn Topic.of(self, load: Load) -> Place {
+  match self {
+    :came_in => load.came_in
+    :folded_at => load.folded_at
+    :left_in => load.left_in
+  }
+}
+
 pub data Entry { wash: Wash, topic: Topic }
 
 // The places that this entry could name, before any rule is thought of.
 pub fn Entry.letters(self) -> List<Place> {
   Place.all.filter(place => place.is_basket == @topic.is_basket)
+}
+
+// As in "No. 5 came in Basket D".
+pub fn Entry.statement(self, specimen: Specimen, letter: Place) -> Text {
+  "{specimen.title()} {@topic.verb} {letter.title()}"
 }
 
 // A load's entries. Each is none while it's blotted.

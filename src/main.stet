@@ -28,7 +28,7 @@ fn main() -> u8 {
   output = if options.hint is some(count) {
     hints.all(surveyed).first_items(count).map(hint => "{hint}\n").join("")
   } else if options.answer {
-    answer_plate.draw(surveyed)
+    answer_plate.draw(surveyed, options.level, printed)
   } else {
     puzzle_plate.draw(surveyed, options.level, printed)
   }

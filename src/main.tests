@@ -103,3 +103,11 @@ test "an unknown level is refused" with scenarios {
     expect read_file("plate.svg") is none
   })
 }
+
+test "only a harder level's answer has blots to restore" with scenarios {
+  with_tool(() => {
+    expect run_command("7 --level medium --answer --out answer.svg") == CommandResult {}
+    expect read_file("answer.svg") is some(plate) and plate.contains(">THE BLOTS, RESTORED<")
+    expect not run_command("7 --answer").stdout.contains("RESTORED")
+  })
+}
