@@ -26,7 +26,7 @@ fn main() -> u8 {
   surveyed = survey.of_seed(options.seed)
   printed = blotting.blot(surveyed, options.level)
   output = if options.hint is some(count) {
-    hints.all(surveyed).first_items(count).map(hint => "{hint}\n").join("")
+    hints.all(surveyed, printed).first_items(count).map(hint => "{hint}\n").join("")
   } else if options.answer {
     answer_plate.draw(surveyed, options.level, printed)
   } else {

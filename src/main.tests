@@ -111,3 +111,12 @@ test "only a harder level's answer has blots to restore" with scenarios {
     expect not run_command("7 --answer").stdout.contains("RESTORED")
   })
 }
+
+test "the hints are for the level that's asked for" with scenarios {
+  with_tool(() => {
+    stdout = "Darkest to palest: 5, 8, 7, 6, 2, 3, 1, 4.\n"
+    expect run_command("2027 --level hard --hint 1") == CommandResult { stdout }
+    (level, count) = each(("easy", 8), ("medium", 14), ("hard", 20))
+    expect run_command("1 --level {level} --hint 99").stdout.count("\n") == count
+  })
+}
