@@ -1,3 +1,4 @@
+import arrays
 import ./clues { Load }
 import ./evidence { Census, Topic }
 import ./sightings { Sighting }
@@ -10,8 +11,10 @@ fn place(letter: u8) -> Place? { Place.all.first_where(each => each.letter[0] ==
 
 // Reads notes such as "EXA A?B", in which a question mark is a blot.
 fn bare(notes: Str) -> Evidence {
+  words = notes.words().list()
   Evidence {
-    notes: notes.words().map(word => {
+    notes: arrays.filled_by(wash => {
+      word = words[wash]
       Notes { came_in: place(word[0]), folded_at: place(word[1]), left_in: place(word[2]) }
     }),
   }

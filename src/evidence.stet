@@ -1,5 +1,6 @@
 // What plate I tells a reader who has ordered the shades. It never holds a blotted letter, so
 // nothing that's drawn or deduced from it can give one away.
+import arrays
 import ./clues { Load, Place, Wash, wash_count }
 import ./sightings { Sighting }
 import ./specimens { Specimen }
@@ -21,9 +22,12 @@ pub fn Topic.of(self, load: Load) -> Place {
 
 pub data Entry { wash: Wash, topic: Topic }
 
+const baskets: List<Place> = Place.all.filter(place => place.is_basket)
+const tables: List<Place> = Place.all.filter(place => not place.is_basket)
+
 // The places that this entry could name, before any rule is thought of.
-pub fn Entry.letters(self) -> List<Place> {
-  Place.all.filter(place => place.is_basket == @topic.is_basket)
+pub fn Entry.letters(self) -> [Place] {
+  if @topic.is_basket { baskets } else { tables }
 }
 
 // As in "No. 5 came in Basket D".
@@ -70,12 +74,15 @@ pub fn Census.new(loads: [Load]) -> Census {
 pub fn Census.at(self, place: Place) -> Int { @figures[Int(place)] }
 
 // `notes` is in the order of washing.
-pub data Evidence { notes: List<Notes>, census: Census? = none, sightings: List<Sighting> = [] }
-  where notes.size == wash_count
+pub data Evidence {
+  notes: [Notes; wash_count],
+  census: Census? = none,
+  sightings: List<Sighting> = [],
+}
 
 // The notes in full, with no other clue.
 pub fn unblotted(loads: [Load]) -> Evidence {
-  Evidence { notes: loads.map(load => notes_of(load)) }
+  Evidence { notes: arrays.filled_by(wash => notes_of(loads[wash])) }
 }
 
 pub fn Evidence.letter(self, entry: Entry) -> Place? { @notes[entry.wash].on(entry.topic) }
