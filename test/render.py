@@ -21,8 +21,11 @@ FACES = ["Times New Roman", "DejaVu Serif"]
 
 # The command lines whose pixels are looked at, and more whose labels are only measured.
 DRAWN = [*([str(seed)] for seed in [0, 1, 7, 2027, 2846, -2**63]),
-         *([str(seed), "--answer"] for seed in [4, 6, 7, 2027, 4954])]
+         *([str(seed), "--answer"] for seed in [4, 6, 7, 2027, 4954]),
+         ["7", "--level", "medium"], ["2027", "--level", "hard"], ["2027", "--level", "hard", "--answer"]]
 MEASURED = [[str(seed), *option] for seed in [*range(30), -2**63] for option in [[], ["--answer"]]]
+MEASURED += [[str(seed), "--level", level, *option] for seed in [*range(6), -2**63]
+             for level in ["medium", "hard"] for option in [[], ["--answer"]]]
 ZOOM = 3  # pixels to a unit, which is about 300 to the inch
 
 # For each plate, this reports each label's box. For one that's drawn, it adds the gray pixels of the
@@ -169,8 +172,9 @@ def rooms(sheet):
     left = position(drawn)[0] - 10
     for group in [group for group in sheet if position(group)[1] > 800 and position(group)[0] == left]:
         texts = tagged(group, "text")
-        starts = [position(text)[0] for text in texts if text.text.isupper()]
-        assert len(starts) in (3, 5)
+        top = min(position(text)[1] for text in texts)
+        starts = [position(text)[0] for text in texts if text.text.isupper() and position(text)[1] == top]
+        assert len(starts) == (5 if classed(group, "tag") else 4 if classed(group, "census") else 3)
         yield from ((text, box(left, left + 860)) for text in texts)
         yield from columns([text for text in texts if position(text)[0] in starts], starts, left + 860)
 

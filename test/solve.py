@@ -91,13 +91,13 @@ def find_key(sheet):
     return key
 
 
-def check_instructions(sheet):
+def check_instructions(sheet, rules=RULES):
     texts = sorted(find_key(sheet).findall("{*}text"), key=position)
     headings = [text for text in texts if text.text.isupper()]
-    assert [heading.text for heading in headings] == list(RULES)
+    assert [heading.text for heading in headings] == list(rules)
     for heading in headings:
         column = " ".join(text.text for text in texts if position(text)[0] == position(heading)[0])
-        for rule in RULES[heading.text]:
+        for rule in rules[heading.text]:
             assert rule in column, f"plate I doesn't say: {rule}"
 
 
@@ -412,11 +412,12 @@ def check(seed):
     return habitats[undisturbed].cover
 
 
-covers = set()
-for seed in SEEDS:
-    try:
-        covers.add(check(seed))
-    except Exception:
-        print(f"seed {seed} failed")
-        raise
-assert len(covers) == 10, f"only these hiding places came up: {covers}"
+if __name__ == "__main__":
+    covers = set()
+    for seed in SEEDS:
+        try:
+            covers.add(check(seed))
+        except Exception:
+            print(f"seed {seed} failed")
+            raise
+    assert len(covers) == 10, f"only these hiding places came up: {covers}"
