@@ -1,14 +1,14 @@
 #!/usr/bin/env python3
 """Solves medium and hard plates from what's printed on them, by trying every filling, and checks
-plate II against that. solve.py has checked the easy plates, so these are compared with those too."""
+plate II and the hints against that. solve.py has checked the easy plates, so these are compared with those too."""
 import re
 import resource
 from collections import namedtuple
 from statistics import mean
 
 import solve
-from plates import (MM, box_of, classed, find_map, gap_between, lettering_box, plate, points, position, tagged,
-                    words)
+from plates import (MM, box_of, classed, find_map, gap_between, lettering_box, plate, points, position, printed,
+                    tagged, words)
 
 SLOW = [495, 10285]  # among the longest searches for hard's blots
 SEEDS = [*range(30), *SLOW, 2027, -1, -2**63, 2**63 - 1]
@@ -146,6 +146,56 @@ def check_puzzle(puzzle, level):
     return filling
 
 
+def is_sound(reason, puzzle, known, blot, place):
+    """Whether a hint's reason is true, and rules out this place, for a reader who knows only `known`."""
+    tried = {**known, blot: place}
+    named = [int(number) for number in re.findall(r"No\. (\d)", reason)]
+    if reason == f"it would come and leave in {place}":
+        return tried.get((blot[0], CAME)) == tried.get((blot[0], LEFT)) == place
+    if told := re.fullmatch(r"the sighting says that the habitat (.*)", reason):
+        said, allowed = puzzle.sightings[blot]
+        return told[1] == said and place not in allowed
+    if told := re.fullmatch(rf"the census gives {place} (\d) loads, and .* already used it", reason):
+        users = sorted(number for number in puzzle.order if place in places(known, number))
+        return named == users and blot[0] not in users and len(users) == puzzle.census[place] == int(told[1])
+
+    # The other reasons are about neighbors.
+    pairs = list(zip(named[::2], named[1::2], strict=True))
+    assert blot[0] in named and set(pairs) <= set(zip(puzzle.order, puzzle.order[1:]))
+    shared = [places(tried, a) & places(tried, b) for a, b in pairs]
+    if reason.startswith(f"the sock would change loads twice at {place}, between "):
+        return len(set(pairs)) == 2 and all(place in each for each in shared)
+
+    [(a, b)] = pairs
+    after, before = places(tried, a, [USED, LEFT]), places(tried, b, [CAME, USED])
+    claim = reason.removeprefix(f"No. {a} and No. {b} would ")
+    if told := re.fullmatch(r"share both (Table \w) and (Basket \w)", claim):
+        return set(told.groups()) <= shared[0]
+    if claim == f"share {place}, but not between their washes":
+        return place in shared[0] and place not in after & before
+    return claim == "have nowhere to meet between their washes" and len(after | before) == 4
+
+
+def check_hints(hints, puzzle, filling):
+    """Follows the hints with a pencil. Each blot has to be forced by the letters known so far."""
+    order, known = puzzle.order, dict(puzzle.known)
+    assert hints[0] == f"Darkest to palest: {', '.join(map(str, order))}."
+    for hint in hints[1:-7]:
+        number, verb, place, rest = re.fullmatch(r"No\. (\d) (came in|used|left in) (\w+ \w): (.*)\.", hint).groups()
+        blot, failed = (int(number), verb), []
+        for clause in rest.split("; "):
+            letters, reason = re.fullmatch(r"not (.*?), since (.*)", clause).groups()
+            for letter in re.findall("[A-Z]", letters):
+                failed.append(place[:-1] + letter)
+                assert is_sound(reason, puzzle, known, blot, failed[-1]), hint
+        assert blot not in known and sorted(failed + [place]) == choices(blot)
+        known[blot] = place
+
+    assert known == filling
+    assert hints[-7:] == [f"No. {a} passed the sock to No. {b} at {place}."
+                          for a, b, [place] in zip(order, order[1:], shares(filling, order))]
+
+
 def marks(node):
     return [(each.tag, each.text, each.attrib) for each in node.iter()]
 
@@ -185,6 +235,7 @@ def check(seed):
         filling = check_puzzle(puzzle, level)
         assert filling == truth
         check_answer(answer, easy_answer, puzzle, filling)
+        check_hints(printed(*arguments, "--hint", "99").decode().splitlines(), puzzle, filling)
 
 
 for seed in SEEDS:

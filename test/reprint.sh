@@ -1,8 +1,9 @@
 #!/bin/sh
-# A seed gives the same two plates as in earlier releases, byte for byte.
+# A seed and level give the same two plates as in earlier releases, byte for byte.
 #
 # Record a new checksum only for a change that's meant to redraw the plates, and only while
-# src/survey.tests still passes, since that shows that the puzzles themselves are the same.
+# src/survey.tests and src/blotting.tests still pass, since they show that the puzzles themselves
+# are the same.
 set -eu
 
 check() {
@@ -21,3 +22,6 @@ check() {
 
 check "1097599232 19183727"
 check "4283223955 24433985" --answer
+check "3168653544 20084593" --level medium
+check "664664480 20509066" --level hard
+check "1117090270 24737337" --level hard --answer
