@@ -5,7 +5,7 @@
 import random { Rng }
 import ./clues { Place, wash_count }
 import ./deducing
-import ./evidence { Census, Entry, Evidence, Topic }
+import ./evidence { Census, Entry, Evidence, Topic, fits }
 import ./floor_plan { FloorPlan, Wall }
 import ./sightings { Sighting }
 import ./survey { Survey }
@@ -24,6 +24,16 @@ pub fn Level.suffix(self, separator: Str) -> Text {
 
 // Returns what plate I shows at this level.
 pub fn blot(survey: Survey, level: Level) -> Evidence {
+  // Every letter, census figure and sighting is true.
+  claim fits(survey.migration.loads, result)
+  claim every sighting in result.sightings { sighting.reads_the_map(survey.plan) }
+
+  // No other way of filling the blots fits.
+  claim deducing.fits_only(survey.migration.loads, result)
+
+  claim result.blots().size == level.blots and result.sightings.size == level.sightings
+  claim (result.census is none) == (level == :easy)
+
   loads = survey.migration.loads
   whole = evidence.unblotted(loads)
   if level is :easy { return whole }
@@ -34,6 +44,8 @@ pub fn blot(survey: Survey, level: Level) -> Evidence {
     rng.shuffle(edit entries)
     add_sightings(edit rng, edit proposed, entries, survey.plan, level.sightings)
     add_blots(edit proposed, entries, level.blots)
+    steps = deducing.deduce(proposed) else continue
+    proof deducing.one_filling(steps, proposed, loads)
     if is_puzzle(proposed, level) { return proposed }
   }
 }

@@ -73,6 +73,23 @@ pub fn crossing(earlier: Load, later: Load) -> Place? {
   if earlier.could_lose_sock_at(place) and later.could_gain_sock_at(place) { place } else { none }
 }
 
+// The rules that plate I prints: each load met the next at just one place, and never at the same
+// place as another two.
+pub spec fn obey_the_rules(loads: [Load]) -> Bool {
+  loads.size == wash_count
+    and (every i in 0..wash_count - 1 {
+      any place: Place { met_only_at(loads[i], loads[i + 1], place) }
+    })
+    and every i in 0..wash_count - 1 {
+      every j in 0..i {
+        every place: Place {
+          not (both_name(loads[i], loads[i + 1], place)
+            and both_name(loads[j], loads[j + 1], place))
+        }
+      }
+    }
+}
+
 // A solved puzzle. `loads` is in the order of washing, and the sock left `loads[i]` at
 // `crossings[i]`. It hides in the habitat of `roost`.
 pub type Migration {
@@ -83,6 +100,7 @@ pub type Migration {
   claim @loads.size == wash_count and @crossings.size == wash_count - 1
   // The sock changes loads only where they really met.
   claim every i in 0..@crossings.size { met_only_at(@loads[i], @loads[i + 1], @crossings[i]) }
+  claim obey_the_rules(@loads)
   // A reader who strikes off whatever neighboring shades share is left with the roost alone.
   claim every place: Place {
     (place == @roost)
@@ -99,8 +117,11 @@ pub fn follow(loads: [Load]) -> Migration? {
   for i in 0..wash_count - 1 {
     invariant crossings.size == i
     invariant every j in 0..i { met_only_at(loads[j], loads[j + 1], crossings[j]) }
+    invariant crossings.all_distinct(place => place)
 
-    crossings.push(try crossing(loads[i], loads[i + 1]))
+    place = try crossing(loads[i], loads[i + 1])
+    if crossings.has(place) { return none }
+    crossings.push(place)
   }
 
   [roost] = Place.all.filter(place => not crossings.has(place)) else return none

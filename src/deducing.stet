@@ -1,7 +1,7 @@
 // How a reader restores the blots without guessing: by finding one where every letter but one would
 // at once break a rule or a clue. Only the letters that are known so far count against a letter.
-import ./clues { Place, Wash, wash_count }
-import ./evidence { Entry, Evidence, Notes }
+import ./clues { Load, Place, Wash, wash_count }
+import ./evidence { Entry, Evidence, Notes, agree, fits, is_letter_of }
 
 // What a letter would break. A `pair` is the load of that wash and the next one, and a `sighting`
 // is a position in the evidence's list.
@@ -25,6 +25,13 @@ pub fn meeting(earlier: Notes, later: Notes) -> Place? {
 }
 
 fn objection_to_pair(notes: [Notes], pair: Wash) -> Objection? {
+  require notes.size == wash_count and pair < wash_count - 1
+  claim every loads: List<Load> {
+    if clues.obey_the_rules(loads) and every i in 0..wash_count { agree(notes[i], loads[i]) } {
+      result is none
+    }
+  }
+
   (earlier, later) = (notes[pair], notes[pair + 1])
   is_mistimed = are_same(earlier.came_in, later.came_in)
     or are_same(earlier.came_in, later.left_in)
@@ -52,6 +59,11 @@ fn objection_to_pair(notes: [Notes], pair: Wash) -> Objection? {
 
 // Returns what would be broken at once, if this letter were written in this blot.
 pub fn objection(known: Evidence, blot: Entry, letter: Place) -> Objection? {
+  // A letter is never ruled out if some filling that fits has it.
+  claim every loads: List<Load> {
+    if fits(loads, known) and is_letter_of(loads, blot, letter) { result is none }
+  }
+
   wash = blot.wash
   var notes = known.notes
   notes[wash] = notes[wash].with_letter(blot.topic, letter)
@@ -72,12 +84,24 @@ pub fn objection(known: Evidence, blot: Entry, letter: Place) -> Objection? {
 
 // The letters that nothing rules out yet.
 pub fn open_letters(known: Evidence, blot: Entry) -> List<Place> {
+  claim every loads: List<Load> {
+    every letter: Place {
+      if fits(loads, known) and is_letter_of(loads, blot, letter) { result.has(letter) }
+    }
+  }
+
   blot.letters().filter(letter => objection(known, blot, letter) is none)
 }
 
 pub data Step { blot: Entry, letter: Place }
 
 fn next_step(known: Evidence) -> Step? {
+  claim if result is some(step) {
+    every loads: List<Load> {
+      if fits(loads, known) { is_letter_of(loads, step.blot, step.letter) }
+    }
+  }
+
   for blot in known.blots() {
     if open_letters(known, blot) is [letter] { return Step { blot, letter } }
   }
@@ -85,11 +109,65 @@ fn next_step(known: Evidence) -> Step? {
   none
 }
 
+// There's a step for every blot, and every filling that fits has each step's letter.
+pub spec fn settle(steps: [Step], printed: Evidence) -> Bool {
+  (every entry: Entry {
+    printed.letter(entry) is not none or any step in steps { step.blot == entry }
+  })
+    and every loads: List<Load> {
+      if fits(loads, printed) {
+        every step in steps { is_letter_of(loads, step.blot, step.letter) }
+      }
+    }
+}
+
+spec fn have_same_places(one: [Load], other: [Load]) -> Bool {
+  one.size == other.size and every wash, load in one {
+    load.came_in == other[wash].came_in
+      and load.folded_at == other[wash].folded_at
+      and load.left_in == other[wash].left_in
+  }
+}
+
+// Any filling that fits has these loads' baskets and tables.
+pub spec fn fits_only(loads: [Load], printed: Evidence) -> Bool {
+  every filling: List<Load> {
+    if fits(filling, printed) { have_same_places(filling, loads) }
+  }
+}
+
+pub proof fn one_filling(steps: [Step], printed: Evidence, loads: List<Load>) {
+  require settle(steps, printed) and fits(loads, printed)
+  claim fits_only(loads, printed)
+
+  prove every filling: List<Load> {
+    every wash in 0..wash_count {
+      if fits(filling, printed) {
+        is_letter_of(filling, Entry { wash, topic: :came_in }, loads[wash].came_in)
+          and is_letter_of(filling, Entry { wash, topic: :folded_at }, loads[wash].folded_at)
+          and is_letter_of(filling, Entry { wash, topic: :left_in }, loads[wash].left_in)
+      }
+    }
+  }
+}
+
 // Returns a step for each blot, in an order that needs no guessing, or none if there's no such
 // order.
 pub fn deduce(printed: Evidence) -> List<Step>? {
+  claim if result is some(found) { settle(found, printed) }
+
   var known = printed, steps = List<Step>()
   while next_step(known) is some(step) {
+    invariant every entry: Entry {
+      known.letter(entry) == printed.letter(entry) or any done in steps { done.blot == entry }
+    }
+
+    invariant every loads: List<Load> {
+      if fits(loads, printed) {
+        fits(loads, known) and every done in steps { is_letter_of(loads, done.blot, done.letter) }
+      }
+    }
+
     known.write(step.blot, step.letter)
     steps.push(step)
   }

@@ -64,10 +64,17 @@ pub fn Notes.names(self, place: Place) -> Bool {
 
 pub fn Notes.is_blank(self) -> Bool { @came_in is none and @folded_at is none and @left_in is none }
 
+pub spec fn users(loads: [Load], place: Place) -> Int {
+  loads.count(load => load.came_in == place or load.folded_at == place or load.left_in == place)
+}
+
 // How many loads used each basket and table.
 pub type Census { figures: List<Int> }
+  claim @figures.size == Place.all.size
 
 pub fn Census.new(loads: [Load]) -> Census {
+  claim every place: Place { result.at(place) == users(loads, place) }
+
   Census { figures: Place.all.map(place => loads.count(load => load.used(place))) }
 }
 
@@ -78,6 +85,35 @@ pub data Evidence {
   notes: [Notes; wash_count],
   census: Census? = none,
   sightings: List<Sighting> = [],
+}
+
+// Each letter that can be read is the load's.
+pub spec fn agree(notes: Notes, load: Load) -> Bool {
+  (notes.came_in is none or notes.came_in == load.came_in)
+    and (notes.folded_at is none or notes.folded_at == load.folded_at)
+    and (notes.left_in is none or notes.left_in == load.left_in)
+}
+
+pub spec fn is_letter_of(loads: [Load], entry: Entry, letter: Place) -> Bool {
+  loads.get(entry.wash) is some(load) and match entry.topic {
+    :came_in => load.came_in == letter
+    :folded_at => load.folded_at == letter
+    :left_in => load.left_in == letter
+  }
+}
+
+// These loads are a way of filling the blots that fits every rule, letter and clue on the plate.
+pub spec fn fits(loads: [Load], printed: Evidence) -> Bool {
+  clues.obey_the_rules(loads)
+    and (every wash in 0..wash_count { agree(printed.notes[wash], loads[wash]) })
+    and (if printed.census is some(census) {
+      every place: Place { census.at(place) == users(loads, place) }
+    })
+    and every sighting in printed.sightings {
+      every place: Place {
+        if is_letter_of(loads, sighting.blot, place) { sighting.places.has(place) }
+      }
+    }
 }
 
 // The notes in full, with no other clue.

@@ -12,8 +12,17 @@ pub type Sighting {
   pub readonly places: List<Place>,
 }
 
+// The places that it leaves are just those whose habitats are as it says.
+pub spec fn Sighting.reads_the_map(self, plan: FloorPlan) -> Bool {
+  every place: Place {
+    @places.has(place) == (plan.habitat_of(place).touches(@wall) == @touches)
+  }
+}
+
 // Describes `truth`, which is the letter under the blot.
 pub fn Sighting.new(plan: FloorPlan, blot: Entry, truth: Place, wall: Wall) -> Sighting {
+  claim result.blot == blot and result.places.has(truth) and result.reads_the_map(plan)
+
   touches = plan.habitat_of(truth).touches(wall)
   places = Place.all.filter(place => plan.habitat_of(place).touches(wall) == touches)
   Sighting { blot, wall, touches, places }
