@@ -29,18 +29,17 @@
   would give away the order of the washes.
 - Plate II's arrows join the crossings, from the first washer to the last dryer, and needn't visit
   every machine. The others are in its table, and each washer's porthole shows the shade of its wash.
-- On plate II, a specimen's number is on an oblong tag, as "No. 7". A bare number in a circle is a
-  machine's.
-- Medium blots six of the 24 entries and hard twelve, never all three of a specimen's. A blot has a
-  box beside it to pencil in, and neither its look nor the file's text tells its letter.
+- An arrow that has no room for its tag bows out until it has.
+- No specimen has all three entries blotted, and a blotted table is blotted on both its lines. A blot
+  has a box beside it to pencil in, and neither its look nor the file's text tells its letter.
 - What neighbors visibly share leaves at least four habitats at medium, and six at hard. More than
   one filling fits without the census, and at hard without the sightings.
 - Hard's three sightings are of blots on three different specimens, and each takes the place of its
-  specimen's remark. One says that a habitat does or doesn't touch a wall. It rules out a letter,
+  specimen's remark. One says that a habitat does or doesn't touch a wall. North is the back wall,
+  at the top of the map. A sighting rules out a letter that nothing else on the plate does at once,
   but alone it leaves at least two.
 - Every seed has all three levels, each made within a second. Easy's plate I doesn't name its level.
-- Hints give the order of the shades, then the blots, then the crossings, and never a hiding place.
-  Where a letter fails in several ways, a hint gives one.
+- Where a letter fails in several ways, a hint gives one. Letters that fail alike go together.
 - In Times or in DejaVu Serif, no lettering overlaps other lettering, or leaves its column, its card
   or the frame. Words stay text, and each plate stays one file.
 - Every pink is the sock's, and every load has a washer to itself. Dryers are shared, but the sock

@@ -7,10 +7,12 @@ all, and you can track it down with a pencil. A second plate reveals its route, 
     stet build                                  # builds tmp/main
     tmp/main 7 > puzzle.svg                     # plate I, for seed 7
     tmp/main 7 --answer --out answer.svg        # plate II
+    tmp/main 7 --level hard > puzzle.svg        # or medium; the default is easy
+    tmp/main 7 --level hard --hint 3            # the first three hints for that plate
 
 The seed is any whole number from -2^63 to 2^63 - 1. Both plates are A3 landscape, and the sock is
 life size when they're printed at full size. The exit code is 2 for a wrong command line, and 1 if a
-plate can't be saved.
+plate or the hints can't be saved.
 
 The plates are lettered in Times. A viewer that lacks it narrows its own face to the same widths, so
 long as it obeys SVG's `textLength`, as browsers do.
@@ -20,6 +22,15 @@ long as it obeys SVG's `textLength`, as browsers do.
 2. Each load shared one basket or table with the next one paler, and the sock changed loads there.
    Join those seven places on the map.
 3. The sock won't settle in a habitat where it changed loads. That leaves one, with one hiding place.
+
+At medium, ink blots hide six of the letters in the notes, and at hard twelve. Restore them from the
+rules on the plate, its census of the loads that used each basket and table, and at hard three
+sightings. There's always a blot where every letter but one would at once break a rule or a clue.
+Plate II lists the restored letters.
+
+`--hint N` prints the first N hints in place of a plate, or all of them if there are fewer. They give
+the order of the shades, then each blot with why its other letters fail, and then the crossings.
+None names a hiding place, and they can't be asked for along with `--answer`.
 
 On plate II, each arrow bears the number of its load, on an oblong tag such as "No. 7". A bare number
 in a circle is a machine's. **A number belongs to the one arrow that touches its tag.** Where the map
@@ -38,13 +49,20 @@ These hold for every seed that gives a puzzle.
   place. That's the roost that plate II is given to draw.
 - Each shade is at least 15 levels of 255 lighter in gray than the one before, and has at least a
   quarter fewer specks. None is white or unspeckled.
+- At every level, each letter that can be read, each census figure and each sighting is true.
+  Which walls a habitat touches is only tested.
+- Once the shades are ordered, the true letters are the only way of filling the blots that fits the
+  rules and those clues. A letter is never ruled out if some filling that fits has it.
+- Easy has no blots, census or sightings. Medium has six blots and a census, and hard has twelve, a
+  census and three sightings.
 
 That the loads meet as they should, and leave just one place, is because those rules are checked on
-every call: the program invents loads until some pass that check. That it always finds some, and
-draws them without a panic, is only tested.
+every call: the program invents loads until some pass that check. In the same way, it tries blots
+until there are enough and it can deduce them all. That it always finds some, within a second, and
+draws them without a panic, is only tested. The slowest of 400,000 seeds took 0.1 s to blot.
 
-The proofs stop at the survey, which is the data that both plates are drawn from. Nothing is proved
-about where things stand on the map, or about the SVG.
+The proofs stop at the survey and its clues, which are the data that the plates and the hints are
+made from. Nothing is proved about where things stand on the map, the SVG or the hints' words.
 
 ## What's only tested
 - **That the plates show the survey faithfully.** For 170 seeds, test/solve.py solves plate I from
@@ -53,13 +71,20 @@ about where things stand on the map, or about the SVG.
   then compares plate II with its own answer: both ends of each arrow and the number on it, the
   frames, the portholes, the table and the lines that name the roost. It also measures the sock, and
   checks that all of it is inside the frame.
-- **That plate II's route can be read.** For the same seeds, no arrow, tag or frame touches a word
+- **That the harder plates are fair, and as hard as they should be.** For 36 seeds, test/blots.py
+  reads plate I at both levels, finds the walls on its map, and tries every filling. One has to fit,
+  and more than one without the census or the sightings. It checks that no specimen is all blots,
+  that enough habitats are left, that there's room to write, and that plate II restores each blot.
+- **That the hints are true, and no blot needs a guess.** The same script checks every reason in
+  every hint, from plate I and the earlier hints alone.
+- **That a blot betrays nothing.** Plate I is the same, byte for byte, whatever is under its blots.
+- **That plate II's route can be read.** For solve.py's seeds, no arrow, tag or frame touches a word
   or a number on the map, each tag is on one arrow only, and each number stands out in gray. That
   goes by the SVG's shapes and colors.
-- **That the lettering keeps its place.** test/render.py has Chromium set both plates of 31 seeds, in
-  Times and in DejaVu Serif. No label may run into another, or leave the frame or its card, column
-  or habitat.
-- **That both plates can be read in gray.** For eleven plates, in both faces, it checks from the
+- **That the lettering keeps its place.** test/render.py has Chromium set both plates of 31 seeds, and
+  of seven at each harder level, in Times and in DejaVu Serif. No label may run into another, or
+  leave the frame or its card, column or habitat.
+- **That both plates can be read in gray.** For fourteen plates, in both faces, it checks from the
   pixels that no label is faint, covered or struck through, and counts the specks in each square.
   Each arrow has to show along its length, and so does the whole sock. No other viewer is checked,
   and nor is a real printer.
@@ -70,8 +95,8 @@ about where things stand on the map, or about the SVG.
 - That a habitat's basket or table and its hiding place stand inside it, clear of its borders, and
   that the soap machine is against the back wall.
 - **That a seed keeps its puzzle from one release to the next.** src/survey.tests pins the
-  specimens, the map and the roost of 400 seeds. test/reprint.sh pins both plates of 102, byte for
-  byte, so that they're never redrawn by accident.
+  specimens, the map and the roost of 400 seeds, and src/blotting.tests their blots and clues.
+  test/reprint.sh pins the plates of 102, byte for byte, so that they're never redrawn by accident.
 
 `stet prove --thorough` checks the proofs, and `stet test --thorough --scripts` runs the tests. The
 scripts need python3. test/render.py is skipped unless it finds Chromium, DejaVu Serif, and either
@@ -80,5 +105,7 @@ Times New Roman or Liberation Serif.
 ## Where things are
 In src/, clues.stet and shades.stet have the rules. survey.stet turns a seed into a migration
 (inventing), its specimens and a floor plan, and solving.stet proves that a reader can solve it.
-puzzle_plate.stet and answer_plate.stet draw those, with the other modules as their pens.
+blotting.stet chooses a level's blots and sightings, evidence.stet holds what's left for a reader to
+see, and deducing.stet restores it. hints.stet puts that into words.
+puzzle_plate.stet and answer_plate.stet draw the plates, with the other modules as their pens.
 route.stet draws the arrows, along ways that pathfinder.stet finds.
