@@ -1,4 +1,3 @@
-import arrays
 import ./clues { Load }
 import ./evidence { Census, Topic }
 import ./sightings { Sighting }
@@ -11,13 +10,16 @@ fn place(letter: u8) -> Place? { Place.all.first_where(each => each.letter[0] ==
 
 // Reads notes such as "EXA A?B", in which a question mark is a blot.
 fn bare(notes: Str) -> Evidence {
-  words = notes.words().list()
-  Evidence {
-    notes: arrays.filled_by(wash => {
-      word = words[wash]
-      Notes { came_in: place(word[0]), folded_at: place(word[1]), left_in: place(word[2]) }
-    }),
+  var parsed = [Notes { came_in: none, folded_at: none, left_in: none }; wash_count]
+  for wash, word in notes.words().list() {
+    parsed[wash] = Notes {
+      came_in: place(word[0]),
+      folded_at: place(word[1]),
+      left_in: place(word[2]),
+    }
   }
+
+  Evidence { notes: parsed }
 }
 
 fn loads_in(filled: Evidence) -> List<Load> {

@@ -1,6 +1,5 @@
 // What plate I tells a reader who has ordered the shades. It never holds a blotted letter, so
 // nothing that's drawn or deduced from it can give one away.
-import arrays
 import ./clues { Load, Place, Wash, wash_count }
 import ./sightings { Sighting }
 import ./specimens { Specimen }
@@ -118,7 +117,12 @@ pub spec fn fits(loads: [Load], printed: Evidence) -> Bool {
 
 // The notes in full, with no other clue.
 pub fn unblotted(loads: [Load]) -> Evidence {
-  Evidence { notes: arrays.filled_by(wash => notes_of(loads[wash])) }
+  claim every wash in 0..wash_count { result.notes[wash] == notes_of(loads[wash]) }
+  claim result.census is none and result.sightings.is_empty()
+
+  var notes = [notes_of(loads[0]); wash_count]
+  for wash in 1..wash_count { notes[wash] = notes_of(loads[wash]) }
+  Evidence { notes }
 }
 
 pub fn Evidence.letter(self, entry: Entry) -> Place? { @notes[entry.wash].on(entry.topic) }
