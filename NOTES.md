@@ -1,25 +1,26 @@
 # Notes
 
-## Open questions about the spec
-- What does a letter break "at once"? I took it narrowly: with that letter written in, the known
-  letters themselves break a rule, leave two neighbors no way to meet, go against a sighting, or put
-  a place over its census figure. A reader never has to argue that a figure can't be reached.
-
 ## Rules that must always hold
-1. At every level, plate I alone leads me, without guessing, to exactly one letter for each blot and
-   one hiding place, and plate II shows those.
+1. At every level and on either paper, plate I alone leads me, without guessing, to exactly one
+   letter for each blot and one hiding place, and plate II shows those.
 2. The sock changes loads only at a basket or table that both loads used, and I'm never left to
    choose between two.
-3. Each wash is visibly paler than the last, and I can still order them on a gray printout.
+3. Each wash is visibly paler than the last, and I can still count each specimen's specks and order
+   them on a gray printout, on either paper.
 4. The first plate doesn't give the answer away: I have to order the specimens to get it.
 5. Everything that a note names is on the map, where I can read it and tell its habitat.
-6. A seed and level always give the same two plates, so I can print the answer later. A new release
-   may mend how they're drawn, but every seed keeps its specimens, map and roost, which are the same
-   at every level, and a seed and level keep their blots and clues. So a new plate II, and later
-   hints, fit a plate I that I've already printed.
-7. The sock on the second plate is life size.
+6. A seed, level and paper always give the same two plates, so I can print the answer later. A new
+   release may mend how they're drawn, but every seed keeps its specimens, map and roost, which are
+   the same at every level, and a seed and level keep their blots and clues. The paper changes none
+   of those. So a new plate II, and later hints, fit a plate I that I've already printed.
+7. The sock on the second plate is life size, on either paper.
 8. I can read every word on both plates, in color or in gray, with or without Times.
 9. Every census figure, sighting and hint is true.
+10. I never have to argue that a census figure can't be reached. A letter breaks a rule or a clue
+    "at once" only if, with it written in, the known letters themselves break a rule, leave two
+    neighbors no way to meet, go against a sighting, or put a place over its census figure.
+11. On A4, a plate is one sheet, with nothing stretched, cut off or left out. All but the background
+    stays at least 4 mm from the edges.
 
 ## Other rules that a user would notice
 - The roost is the one habitat where the sock never changed loads. Each basket and table stands in a
@@ -48,3 +49,7 @@
 - No word or number on the map is struck through or covered, in either face. The arrows go around
   them all, though they may cross a picture.
 - `--out` replaces a file that's already there, and doesn't make a missing folder.
+- On A4, the map, the lettering and the boxes to pencil in are 71% of their size on A3. What has a
+  real size keeps it: the specks, each square centimetre of cloth, the sock and its ruler.
+- To make room for the sock on A4, plate II tilts it, has its heading below the map, and gives each
+  wash two lines of the table.
