@@ -18,7 +18,7 @@ pub fn draw(survey: Survey, level: Level, printed: Evidence) -> Text {
   Survey { seed, migration, plan, .. } = survey
   washed = specimens.in_wash_order(survey.specimens)
   roost = survey.roost()
-  ink.sheet("Range of the Red Sock, survey {seed}{level.suffix(", ")}, plate II", [
+  ink.sheet("Range of the Red Sock, survey {seed}{level.suffix(", ")}, plate II", :a3, [
     label(
       point(middle, 64.0),
       "Plate II · Survey No. {seed}{level.suffix(" · ")}",

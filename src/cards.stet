@@ -6,6 +6,7 @@ import ./evidence { Evidence, Notes, Topic }
 import ./garments
 import ./geometry { Point, jitter, point }
 import ./ink { label }
+import ./papers { Paper }
 import ./specimens { Specimen }
 import ./stipple
 import ./survey
@@ -18,14 +19,14 @@ const note_size = 15.5
 
 // The origin is the card's top left corner. Its baskets and tables come from `printed`, and never
 // from the specimen's load, which has the blotted letters too.
-pub fn draw(specimen: Specimen, printed: Evidence) -> Html {
+pub fn draw(specimen: Specimen, printed: Evidence, paper: Paper) -> Html {
   wash = Int(specimen.shade)
   parts = [
     label(point(0.0, 28.0), "{specimen.number}.", 25.0, :bold),
     label(point(28.0, 27.0), specimen.latin_name, 20.0, :italic),
     label(point(28.0, 46.0), specimen.common_name(), 14.5),
-    ink.placed(point(4.0, 59.0), [garments.draw(specimen.garment, specimen.shade)]),
-    stipple.quadrat(point(186.0, 66.0), specimen.shade),
+    ink.placed(point(4.0, 59.0), [garments.draw(specimen.garment, specimen.shade, paper)]),
+    stipple.quadrat(quadrat_corner(paper), specimen.shade, paper),
     label(point(236.0, 83.0), "1 cm² of the cloth,", 13.0, :italic),
     label(point(236.0, 98.0), "with its specks", 13.0, :italic),
     notes(specimen, printed.notes[wash]),
@@ -36,6 +37,12 @@ pub fn draw(specimen: Specimen, printed: Evidence) -> Html {
     },
   ]
   "<g class='specimen'>\n{parts}</g>\n"
+}
+
+// A centimetre takes more of a card on A4, so there the square reaches farther up and to the left.
+table quadrat_corner(paper: Paper) -> Point {
+  :a3 => point(186.0, 66.0)
+  :a4 => point(173.0, 54.0)
 }
 
 fn footnote(words: Str, face: ink.Face) -> Html {
@@ -106,7 +113,7 @@ test "a load that gained the sock at a table was there before its wash, by its o
 
   dyed = specimens.in_wash_order(surveyed.specimens)[4]
   printed = evidence.unblotted(surveyed.migration.loads)
-  expect draw(dyed, printed).text().cut_text(">Washed in<").0.contains(">Table Z<")
+  expect draw(dyed, printed, each(Paper.all)).text().cut_text(">Washed in<").0.contains(">Table Z<")
 }
 
 test "a blotted table is blotted on both its lines, and its letter is nowhere on the card" {
@@ -114,7 +121,7 @@ test "a blotted table is blotted on both its lines, and its letter is nowhere on
   specimen = surveyed.specimens[0]
   var printed = evidence.unblotted(surveyed.migration.loads)
   printed.write(evidence.Entry { wash: Int(specimen.shade), topic: :folded_at }, none)
-  card = draw(specimen, printed).into_text()
+  card = draw(specimen, printed, each(Paper.all)).into_text()
   expect card.count(">Table<") == 2 and not card.contains(">Table ")
   expect card.count("class='blot'") == 2 and card.count("class='blank'") == 2
 }

@@ -1,6 +1,7 @@
 // Pen drawings of the laundry, each in a square 160 units wide.
 import markup
 import ./ink
+import ./papers { Paper }
 import ./shades { Shade }
 import ./specimens { Garment }
 import ./stipple
@@ -8,12 +9,12 @@ import ./stipple
 // Each field is SVG path data. Only the outline is dyed, and creases are drawn finer than seams.
 data Drawing { outline: Text, seams: Text, creases: Text }
 
-pub fn draw(garment: Garment, shade: Shade) -> Html {
+pub fn draw(garment: Garment, shade: Shade, paper: Paper) -> Html {
   Drawing { outline, seams, creases } = drawing_of(garment)
   shadow: Html = "<path d='{outline}' transform='translate(3 3)' fill='#ddd4bf' stroke='none'/>"
   Html.join([
     shadow,
-    stipple.dyed(outline, shade),
+    stipple.dyed(outline, shade, paper),
     ink.stroke(seams, 1.0),
     ink.stroke(creases, 0.55),
   ])
@@ -162,6 +163,6 @@ fn drawing_of(garment: Garment) -> Drawing {
 
 test "every garment is dyed in its shade, and stippled to match" {
   shade = each(Shade.all)
-  drawn = draw(each(Garment.all), shade).into_text()
+  drawn = draw(each(Garment.all), shade, each(Paper.all)).into_text()
   expect drawn.contains("fill='{shade.color()}'") and drawn.count("<circle") == shade.specks
 }

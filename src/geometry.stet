@@ -1,4 +1,4 @@
-// Points and boxes on a plate. A unit is a quarter of a millimetre, and y runs down the page.
+// Points and boxes on a plate. On A3 a unit is a quarter of a millimetre. y runs down the page.
 import random { Rng }
 
 pub const units_per_cm = 40

@@ -2,15 +2,12 @@
 import markup
 import unicode/wrapping
 import ./geometry { Area, Point, point }
+import ./papers { Paper, sheet_height, sheet_width }
 import ./times
 
 pub const black = "#2b2420"
 pub const red = "#b5121b"
 pub const paper = "#faf5e8"
-
-// A3, landscape.
-pub const sheet_width = 1680
-pub const sheet_height = 1188
 
 // `spacing` is what's added after each letter, and `spacing_ems` is the same as a number.
 pub table Face | style: Literal | weight: Literal | spacing: Literal | spacing_ems: F64 {
@@ -138,12 +135,11 @@ pub fn ring(points: [Point]) -> Text {
 // Moves a drawing's origin to `at`.
 pub fn placed(at: Point, parts: [Html]) -> Html { "<g transform='translate({at})'>\n{parts}</g>\n" }
 
-// Returns a whole SVG file, with a ruled border.
-pub fn sheet(title: Str, parts: [Html]) -> Text {
-  width_mm = sheet_width * 10 / geometry.units_per_cm
-  height_mm = sheet_height * 10 / geometry.units_per_cm
+// Returns a whole SVG file, with a ruled border. On A4 that's 4.4 mm from the edges, and a home
+// printer can't reach the last 4.
+pub fn sheet(title: Str, size: Paper, parts: [Html]) -> Text {
   file: Html = """
-    <svg xmlns='http://www.w3.org/2000/svg' width='{width_mm}mm' height='{height_mm}mm' viewBox='0 0 {sheet_width} {sheet_height}' font-family='Times New Roman, Liberation Serif, Times, serif' fill='none' stroke='{black}' stroke-linecap='round' stroke-linejoin='round'>
+    <svg xmlns='http://www.w3.org/2000/svg' width='{size.width_mm}mm' height='{size.height_mm}mm' viewBox='0 0 {sheet_width} {sheet_height}' font-family='Times New Roman, Liberation Serif, Times, serif' fill='none' stroke='{black}' stroke-linecap='round' stroke-linejoin='round'>
     <title>{title}</title>
     <rect width='{sheet_width}' height='{sheet_height}' fill='{paper}' stroke='none'/>
     <rect x='26' y='26' width='{sheet_width - 52}' height='{sheet_height - 52}' stroke-width='2.4'/>
@@ -158,4 +154,5 @@ expect wrap("one two three", 40.0, 10.0, :roman) == ["one two", "three"]
 expect label(point(0.0, 0.0), "Basket C", 17.0, :bold).text().contains("textLength='65.6'")
 expect label(point(0.0, 0.0), "Wash & Go", 10.0, :capitals).text().contains(">WASH &amp; GO<")
 expect curve([point(0.0, 0.0), point(4.0, 0.0), point(4.0, 4.0)]) == "M0 0Q4 0 4 2L4 4"
-expect sheet("A3", []).contains("width='420mm' height='297mm'")
+expect sheet("A3", :a3, []).contains("width='420mm' height='297mm' viewBox='0 0 1680 1188'")
+expect sheet("A4", :a4, []).contains("width='297mm' height='210mm' viewBox='0 0 1680 1188'")

@@ -5,6 +5,7 @@ import ./clues { Place }
 import ./evidence { Census, Evidence }
 import ./geometry { point }
 import ./ink { label, stroke }
+import ./papers { Paper }
 import ./shades { Shade }
 import ./stipple
 
@@ -83,7 +84,7 @@ fn blotted_steps(has_sightings: Bool) -> List<(Text, Text)> {
 }
 
 // The origin is the top left corner.
-pub fn draw(printed: Evidence) -> Html {
+pub fn draw(printed: Evidence, paper: Paper) -> Html {
   var parts = List.filled(1, stroke("M0 0h{width}M0 3h{width}", 0.5))
   layout = if printed.census is none { roomy } else { close }
   if printed.census is some(census) {
@@ -93,7 +94,7 @@ pub fn draw(printed: Evidence) -> Html {
     parts.append(instructions(steps, layout))
   }
 
-  parts.push(ink.placed(point(0.0, layout.shade_names), [scale()]))
+  parts.push(ink.placed(point(0.0, layout.shade_names), [scale(paper)]))
   parts.push(label(point(150.0, layout.last_line), "The sock now roosts", 18.0, :italic))
   parts.push(
     "<path d='M306 {layout.last_line + 1.0}h400' stroke-dasharray='0.1 5' stroke-width='1.2'/>\n"
@@ -126,19 +127,28 @@ fn figures(census: Census) -> Html {
 }
 
 // Each shade has a box for a specimen's number, with a ring on the way to the next for a crossing.
-fn scale() -> Html {
+fn scale(paper: Paper) -> Html {
+  // The squares take more units on A4, which leaves less for the boxes below them.
+  (square_top, box_top, box_height) = match paper {
+    :a3 => (9.0, 55.0, 38.0)
+    :a4 => (6.0, 66.0, 32.0)
+  }
+
+  middle = box_top + box_height / 2.0
   pitch = width / F64(Shade.all.size)
   var parts = List<Html>()
   for i, shade in Shade.all {
     x = pitch * (F64(i) + 0.5)
     parts.push(label(point(x, 0.0), shade.title, 14.0, :italic, :middle))
-    parts.push(stipple.quadrat(point(x - 20.0, 9.0), shade))
-    parts.push(ink.shape("M{x - 20.0} 55h40v38h-40z", "#ffffff", 0.9))
-    parts.push(label(point(x - 17.0, 65.0), "No.", 9.0, :italic))
+    parts.push(stipple.quadrat(point(x - paper.units_per_cm() / 2.0, square_top), shade, paper))
+    parts.push(ink.shape("M{x - 20.0} {box_top}h40v{box_height}h-40z", "#ffffff", 0.9))
+    parts.push(label(point(x - 17.0, box_top + 10.0), "No.", 9.0, :italic))
     if i > 0 {
       ring = x - pitch / 2.0
-      parts.push(stroke("M{x - pitch + 23.0} 74H{x - 23.0}m-5-3l5 3l-5 3", 0.8))
-      parts.push(ink.shape("M{ring - 16.0} 74a16 16 0 1 0 32 0a16 16 0 1 0-32 0", "#ffffff", 0.9))
+      parts.push(stroke("M{x - pitch + 23.0} {middle}H{x - 23.0}m-5-3l5 3l-5 3", 0.8))
+      parts.push(
+        ink.shape("M{ring - 16.0} {middle}a16 16 0 1 0 32 0a16 16 0 1 0-32 0", "#ffffff", 0.9)
+      )
     }
   }
 
@@ -158,11 +168,11 @@ test "the instructions for blotted notes fit above the census" {
 }
 
 test "the scale has a square of each shade" {
-  expect scale().text().count("fill='{each(Shade.all).color()}'") == 1
+  expect scale(each(Paper.all)).text().count("fill='{each(Shade.all).color()}'") == 1
 }
 
 test "each square on the scale comes with its own name, from the first wash to the last" {
-  cells = scale().text().split_text("<g class='quadrat'").map(cell => Text(cell))
+  cells = scale(each(Paper.all)).text().split_text("<g class='quadrat'").map(cell => Text(cell))
   for i, shade in Shade.all {
     expect cells[i].contains(">{shade.title}<") and cells[i + 1].contains("fill='{shade.color()}'")
   }

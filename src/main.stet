@@ -30,7 +30,7 @@ fn main() -> u8 {
   } else if options.answer {
     answer_plate.draw(surveyed, options.level, printed)
   } else {
-    puzzle_plate.draw(surveyed, options.level, printed)
+    puzzle_plate.draw(surveyed, options.level, printed, :a3)
   }
 
   io.save_or_print(options.out?.path(), add => add(output)) catch e {

@@ -8,18 +8,19 @@ import ./geometry { point }
 import ./ink { label }
 import ./key
 import ./map
+import ./papers { Paper }
 import ./specimens { Specimen }
 import ./survey { Survey }
 
 const middle = 840.0
 
-pub fn draw(survey: Survey, level: Level, printed: Evidence) -> Text {
+pub fn draw(survey: Survey, level: Level, printed: Evidence, paper: Paper) -> Text {
   // The migration is the answer, so nothing on this plate is drawn from it.
-  ink.sheet("Range of the Red Sock, survey {survey.seed}{level.suffix(", ")}, plate I", [
+  ink.sheet("Range of the Red Sock, survey {survey.seed}{level.suffix(", ")}, plate I", paper, [
     heading(survey.seed, level, survey.launderette),
-    specimen_columns(survey.specimens, printed),
+    specimen_columns(survey.specimens, printed, paper),
     ink.placed(point(420.0, 168.0), [map.draw(survey.plan, survey.seed)]),
-    ink.placed(point(410.0, 815.0), [key.draw(printed)]),
+    ink.placed(point(410.0, 815.0), [key.draw(printed, paper)]),
   ])
 }
 
@@ -44,12 +45,12 @@ fn heading(seed: Int, level: Level, launderette: Str) -> Html {
 }
 
 // Four specimens go down each side of the map.
-fn specimen_columns(specimens: [Specimen], printed: Evidence) -> Html {
+fn specimen_columns(specimens: [Specimen], printed: Evidence, paper: Paper) -> Html {
   var parts = List<Html>()
   for i, specimen in specimens {
     corner = point(if i < 4 { 52.0 } else { 1292.0 }, 46.0 + cards.height * F64(i % 4))
     if i % 4 > 0 { parts.push(ink.stroke("M{corner}h{cards.width}", 0.5)) }
-    parts.push(ink.placed(corner, [cards.draw(specimen, printed)]))
+    parts.push(ink.placed(corner, [cards.draw(specimen, printed, paper)]))
   }
 
   Html.join(parts)
@@ -61,7 +62,9 @@ test "the plate shows nothing of the migration but what the specimens say" {
   expect other.crossings != honest.migration.crossings
   level = each(Level.all)
   printed = blotting.blot(honest, level)
-  expect draw(Survey { ..honest, migration: other }, level, printed) == draw(honest, level, printed)
+  paper = each(Paper.all)
+  forged = Survey { ..honest, migration: other }
+  expect draw(forged, level, printed, paper) == draw(honest, level, printed, paper)
 }
 
 test "the plate would be the same, byte for byte, whatever letters were under its blots" {
@@ -78,5 +81,6 @@ test "the plate would be the same, byte for byte, whatever letters were under it
     }
   }
 
-  expect draw(forged, level, printed) == draw(honest, level, printed)
+  paper = each(Paper.all)
+  expect draw(forged, level, printed, paper) == draw(honest, level, printed, paper)
 }

@@ -3,8 +3,10 @@ import markup
 import random
 import ./geometry { Point, point }
 import ./ink
+import ./papers { Paper }
 import ./shades { Shade }
 
+// The specks are laid out in A3's units, and print at the same size on either paper.
 const side = geometry.units_per_cm
 const speck_radius = 1.05
 
@@ -40,34 +42,46 @@ fn clearance(from: Point, points: [Point]) -> F64 {
   nearest
 }
 
-fn specks(shade: Shade) -> Html {
+fn specks(shade: Shade, paper: Paper) -> Html {
+  scale = paper.units_per_cm() / F64(side)
+  radius = (scale * speck_radius).round_to(2)
   var dots = List<Html>()
   for at in scatter[..shade.specks] {
-    dots.push("<circle cx='{at.x.round_to(1)}' cy='{at.y.round_to(1)}' r='{speck_radius}'/>")
+    (x, y) = (scale * at.x, scale * at.y)
+    dots.push("<circle cx='{x.round_to(1)}' cy='{y.round_to(1)}' r='{radius}'/>")
   }
 
   "<g fill='{ink.black}' stroke='none'>{dots}</g>"
 }
 
 // A square centimetre of the shade, with its top left corner at `at`.
-pub fn quadrat(at: Point, shade: Shade) -> Html {
+pub fn quadrat(at: Point, shade: Shade, paper: Paper) -> Html {
+  cm = paper.units_per_cm().round_to(2)
   """
-    <g class='quadrat' transform='translate({at})'><rect width='{side}' height='{side}' fill='{shade.color()}' stroke-width='0.9'/>{specks(shade)}</g>
+    <g class='quadrat' transform='translate({at})'><rect width='{cm}' height='{cm}' fill='{shade.color()}' stroke-width='0.9'/>{specks(shade, paper)}</g>
 
     """
 }
 
 // Fills SVG path data with the shade. It defines a pattern, so a plate may dye in each shade once.
-pub fn dyed(path: Str, shade: Shade) -> Html {
+pub fn dyed(path: Str, shade: Shade, paper: Paper) -> Html {
+  cm = paper.units_per_cm().round_to(2)
   """
-    <pattern id='specks{shade.specks}' width='{side}' height='{side}' patternUnits='userSpaceOnUse'>{specks(shade)}</pattern>
+    <pattern id='specks{shade.specks}' width='{cm}' height='{cm}' patternUnits='userSpaceOnUse'>{specks(shade, paper)}</pattern>
     {ink.shape(path, shade.color(), 1.5)}<path d='{path}' fill='url(#specks{shade.specks})' stroke='none'/>
 
     """
 }
 
-test "a quadrat has as many specks as its shade says" (shade: Shade) {
-  expect quadrat(point(0.0, 0.0), shade).text().count("<circle") == shade.specks
+test "a quadrat has as many specks as its shade says" (shade: Shade, paper: Paper) {
+  expect quadrat(point(0.0, 0.0), shade, paper).text().count("<circle") == shade.specks
+}
+
+test "on A4, the square is still a centimetre, and a speck is still half a millimetre across" {
+  // A millimetre is 1188 / 210 units.
+  at = point(0.0, 0.0)
+  drawn = each(quadrat(at, :prawn, :a4).into_text(), dyed("M0 0", :prawn, :a4).into_text())
+  expect drawn.contains("width='56.57' height='56.57'") and drawn.count("r='1.49'") == 12
 }
 
 test "no two specks run together" {
