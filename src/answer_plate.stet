@@ -4,84 +4,190 @@ import ./blotting { Level }
 import ./clues { Migration }
 import ./evidence { Entry, Evidence }
 import ./floor_plan { Cover }
-import ./geometry { point }
+import ./geometry { Point, point }
 import ./ink { label }
 import ./map
+import ./papers { Paper }
 import ./route
 import ./sock
 import ./specimens { Specimen }
 import ./survey { Survey }
 
-const middle = 490.0
+// Where each part goes. Lettering is placed by its first baseline, and `heading`, `species` and
+// `finding` by their middles.
+data Layout {
+  heading: [Point; 3],
+  title_size: F64,
+  list_size: F64,
+  map: Point,
+  itinerary: Point,
+  grid: Grid,
+  species: Point,
+  description: Point,
+  description_width: F64,
+  description_size: F64,
+  restorations: Point,
+  sock: Point,
+  ruler: Point,
+  finding: Point,
+}
 
-pub fn draw(survey: Survey, level: Level, printed: Evidence) -> Text {
+// The itinerary's measurements. `cells` are measured from the start of a row's first baseline.
+data Grid {
+  width: F64,
+  cells: [Point; 5],
+  headings: F64,
+  rule: F64,
+  first_row: F64,
+  row_height: F64,
+  legend: Point,
+}
+
+const roomy = Layout {
+  heading: [point(490.0, 64.0), point(490.0, 110.0), point(490.0, 139.0)],
+  title_size: 36.0,
+  list_size: 16.0,
+  map: point(70.0, 168.0),
+  itinerary: point(60.0, 815.0),
+  grid: Grid {
+    width: 860.0,
+    cells: [
+      point(46.0, 0.0),
+      point(170.0, 0.0),
+      point(452.0, 0.0),
+      point(556.0, 0.0),
+      point(650.0, 0.0),
+    ],
+    headings: 24.0,
+    rule: 35.0,
+    first_row: 62.0,
+    row_height: 32.0,
+    legend: point(430.0, 318.0),
+  },
+  species: point(1290.0, 92.0),
+  description: point(970.0, 200.0),
+  description_width: 270.0,
+  description_size: 18.0,
+  restorations: point(970.0, 420.0),
+  sock: point(950.0, 160.0),
+  ruler: point(1090.0, 1040.0),
+  finding: point(1290.0, 1108.0),
+}
+
+// The sock is life size on A4 too, so it takes twice as much of the sheet. The map moves up to
+// clear its foot, and the itinerary has two lines to a row to clear its toe.
+const close = Layout {
+  heading: [point(370.0, 712.0), point(370.0, 744.0), point(370.0, 768.0)],
+  title_size: 30.0,
+  list_size: 15.0,
+  map: point(54.0, 54.0),
+  itinerary: point(46.0, 780.0),
+  grid: Grid {
+    width: 530.0,
+    cells: [
+      point(48.0, 0.0),
+      point(48.0, 16.0),
+      point(268.0, 0.0),
+      point(268.0, 16.0),
+      point(350.0, 0.0),
+    ],
+    headings: 18.0,
+    rule: 40.0,
+    first_row: 57.0,
+    row_height: 37.0,
+    legend: point(298.0, 362.0),
+  },
+  species: point(1078.0, 78.0),
+  description: point(920.0, 142.0),
+  description_width: 232.0,
+  description_size: 17.0,
+  restorations: point(920.0, 356.0),
+  sock: point(773.0, -74.0),
+  ruler: point(1066.0, 1110.0),
+  finding: point(1380.0, 1060.0),
+}
+
+table layout_on(paper: Paper) -> Layout {
+  :a3 => roomy
+  :a4 => close
+}
+
+pub fn draw(survey: Survey, level: Level, printed: Evidence, paper: Paper) -> Text {
   Survey { seed, migration, plan, .. } = survey
   washed = specimens.in_wash_order(survey.specimens)
   roost = survey.roost()
-  ink.sheet("Range of the Red Sock, survey {seed}{level.suffix(", ")}, plate II", :a3, [
+  layout = layout_on(paper)
+  ink.sheet("Range of the Red Sock, survey {seed}{level.suffix(", ")}, plate II", paper, [
     label(
-      point(middle, 64.0),
+      layout.heading[0],
       "Plate II · Survey No. {seed}{level.suffix(" · ")}",
       13.0,
       :capitals,
       :middle,
     ),
-    label(point(middle, 110.0), roost.cover.title, 36.0, :capitals, :middle),
+    label(layout.heading[1], roost.cover.title, layout.title_size, :capitals, :middle),
     label(
-      point(middle, 139.0),
+      layout.heading[2],
       "The sock never changed loads at {roost.place.title()}, and so it settled in {roost.name}.",
       20.0,
       :italic,
       :middle,
     ),
-    ink.placed(point(70.0, 168.0), [map.draw(plan, seed), route.draw(plan, migration, washed)]),
-    ink.placed(point(60.0, 815.0), [itinerary(migration, washed)]),
-    portrait(survey.variety, roost.cover),
-    restorations(printed.blots(), washed),
+    ink.placed(layout.map, [map.draw(plan, seed), route.draw(plan, migration, washed)]),
+    ink.placed(layout.itinerary, [itinerary(migration, washed, layout)]),
+    portrait(survey.variety, roost.cover, paper),
+    restorations(printed.blots(), washed, layout),
   ])
 }
 
 // The sock itself, with its description in the space above its foot and a ruler below.
-fn portrait(variety: sock.Variety, cover: Cover) -> Html {
+fn portrait(variety: sock.Variety, cover: Cover, paper: Paper) -> Html {
+  layout = layout_on(paper)
   description = "Adult, somewhat shrunk; {sock.foot_length().to_fixed(0)} mm from heel to toe. "
     + "Known by {variety.mark}. Solitary, though it cannot always have been. Feeds on warm water "
     + "and other people’s afternoons. Voice, none; that of the customers carries well."
   Html.join([
-    label(point(1290.0, 92.0), "Soccus ruber {variety.epithet}", 34.0, :italic, :middle),
-    label(point(1290.0, 121.0), "The Red Sock, life size", 14.0, :capitals, :middle),
-    ink.paragraph(point(970.0, 200.0), description, 270.0, 18.0),
-    ink.placed(point(950.0, 160.0), [sock.draw(variety)]),
-    ink.placed(point(1090.0, 1040.0), [ruler()]),
-    label(point(1290.0, 1108.0), "Taken alive {cover.title.lower_ascii()}.", 18.0, :roman, :middle),
-    label(point(1290.0, 1133.0), cover.finding, 18.0, :italic, :middle),
+    label(layout.species, "Soccus ruber {variety.epithet}", 34.0, :italic, :middle),
+    label(layout.species.moved(0.0, 29.0), "The Red Sock, life size", 14.0, :capitals, :middle),
+    ink.paragraph(
+      layout.description, description, layout.description_width, layout.description_size,
+    ),
+    ink.placed(layout.sock, [sock.draw(variety, paper)]),
+    ink.placed(layout.ruler, [ruler(paper)]),
+    label(layout.finding, "Taken alive {cover.title.lower_ascii()}.", 18.0, :roman, :middle),
+    label(layout.finding.moved(0.0, 25.0), cover.finding, 18.0, :italic, :middle),
   ])
 }
 
 // What was under each blot, in the order of plate I's cards. It goes below the sock's description.
-fn restorations(blots: [Entry], washed: [Specimen]) -> Html {
+fn restorations(blots: [Entry], washed: [Specimen], layout: Layout) -> Html {
   if blots.is_empty() { return "" }
 
-  var parts = List.filled(1, label(point(970.0, 420.0), "The blots, restored", 14.0, :capitals))
+  at = layout.restorations
+  var parts = List.filled(1, label(at, "The blots, restored", 14.0, :capitals))
   for i, blot in blots.sorted_by(blot => washed[blot.wash].number) {
     specimen = washed[blot.wash]
     line = blot.statement(specimen, blot.topic.of(specimen.load))
-    parts.push(label(point(970.0, 446.0 + 21.0 * F64(i)), line, 16.0))
+    parts.push(label(at.moved(0.0, 26.0 + 21.0 * F64(i)), line, layout.list_size))
   }
 
   "<g class='restored'>\n{parts}</g>\n"
 }
 
 // Ten centimetres, so that a reader can check the printout.
-fn ruler() -> Html {
-  cm = geometry.units_per_cm
+fn ruler(paper: Paper) -> Html {
+  cm = paper.units_per_cm().round_to(2)
   var filled = ""
-  for mark in 0..10 by 2 { filled.add("M{mark * cm} 0h{cm}v7h-{cm}z") }
+  for mark in 0..10 by 2 {
+    filled.add("M{(F64(mark) * cm).round_to(2)} 0h{cm}v7h-{cm}z")
+  }
+
   Html.join([
-    "<rect class='ruler' width='{10 * cm}' height='7' stroke-width='0.8'/>\n",
+    "<rect class='ruler' width='{(10.0 * cm).round_to(2)}' height='7' stroke-width='0.8'/>\n",
     ink.shape(filled, ink.black, 0.0),
     label(
-      point(F64(5 * cm), 26.0),
-      "10 cm, when printed on A3 at full size",
+      point(5.0 * cm, 26.0),
+      "10 cm, when printed on {paper.title} at full size",
       14.0,
       :italic,
       :middle,
@@ -90,15 +196,16 @@ fn ruler() -> Html {
 }
 
 // A table with a row for each wash.
-fn itinerary(migration: Migration, washed: [Specimen]) -> Html {
-  columns = [46.0, 170.0, 452.0, 556.0, 650.0]
-  var parts = List.filled(1, ink.stroke("M0 0h860M0 3h860M0 35h860", 0.5))
+fn itinerary(migration: Migration, washed: [Specimen], layout: Layout) -> Html {
+  grid = layout.grid
+  var parts =
+    List.filled(1, ink.stroke("M0 0h{grid.width}M0 3h{grid.width}M0 {grid.rule}h{grid.width}", 0.5))
   for i, title in ["Shade", "Travelling with", "Washed", "Dried", "And then"] {
-    parts.push(label(point(columns[i], 24.0), title, 12.5, :capitals))
+    parts.push(label(grid.cells[i].moved(0.0, grid.headings), title, 12.5, :capitals))
   }
 
   for wash, specimen in washed {
-    y = 62.0 + 32.0 * F64(wash)
+    y = grid.first_row + grid.row_height * F64(wash)
     next = if migration.crossings.get(wash) is some(place) {
       "changed loads at {place.title()}"
     } else {
@@ -114,19 +221,20 @@ fn itinerary(migration: Migration, washed: [Specimen]) -> Html {
     ]
     parts.push(route.badge(point(20.0, y - 5.5), specimen))
     for i, cell in cells {
-      parts.push(label(point(columns[i], y), cell, 16.0, if i == 0 { :italic } else { :roman }))
+      face: ink.Face = if i == 0 { :italic } else { :roman }
+      parts.push(label(grid.cells[i].moved(0.0, y), cell, layout.list_size, face))
     }
   }
 
   legend = "Each arrow on the map is a ride in the load whose number it bears. The dotted one was made on foot."
-  parts.push(label(point(430.0, 318.0), legend, 14.5, :italic, :middle))
+  parts.push(label(grid.legend, legend, 14.5, :italic, :middle))
   "<g class='itinerary'>\n{parts}</g>\n"
 }
 
 test "the plate names the roost, and lists the crossings in order" {
   surveyed = survey.of_seed(each(0..5))
   level = each(Level.all)
-  plate = draw(surveyed, level, blotting.blot(surveyed, level))
+  plate = draw(surveyed, level, blotting.blot(surveyed, level), each(Paper.all))
   roost = surveyed.plan.habitat_of(surveyed.migration.roost)
   expect plate.contains(">{roost.cover.title.upper_ascii()}<")
 
@@ -136,7 +244,7 @@ test "the plate names the roost, and lists the crossings in order" {
 
 test "the plate names a harder level, and restores each of its blots" {
   surveyed = survey.of_seed(2027)
-  plate = draw(surveyed, :hard, blotting.blot(surveyed, :hard))
+  plate = draw(surveyed, :hard, blotting.blot(surveyed, :hard), each(Paper.all))
   expect plate.contains(">PLATE II · SURVEY NO. 2027 · HARD<")
 
   list = plate.cut_text("class='restored'").1 else panic("nothing is restored")
@@ -144,4 +252,11 @@ test "the plate names a harder level, and restores each of its blots" {
   expect list.contains(
     each(">No. 5 came in Basket D<", ">No. 2 used Table X<", ">No. 1 left in Basket D<")
   )
+}
+
+test "the ruler is ten centimetres on the paper that it names" {
+  // A3 has 1188 units to 297 mm, and A4 to 210.
+  (paper, title, units) = each((Paper.a3, "A3", "400"), (Paper.a4, "A4", "565.7"))
+  drawn = ruler(paper).into_text()
+  expect drawn.contains("class='ruler' width='{units}'") and drawn.contains("on {title} at full")
 }

@@ -28,7 +28,7 @@ fn main() -> u8 {
   output = if options.hint is some(count) {
     hints.all(surveyed, printed).first_items(count).map(hint => "{hint}\n").join("")
   } else if options.answer {
-    answer_plate.draw(surveyed, options.level, printed)
+    answer_plate.draw(surveyed, options.level, printed, :a3)
   } else {
     puzzle_plate.draw(surveyed, options.level, printed, :a3)
   }

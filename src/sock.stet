@@ -2,6 +2,7 @@
 import markup
 import ./geometry { Point, bezier, point }
 import ./ink { shape, stroke }
+import ./papers { Paper }
 
 pub table Variety | epithet: Str | mark: Str {
   banded          | "torquatus"  | "the two pale bands at the throat"
@@ -106,8 +107,8 @@ fn darn() -> Html {
   "<g transform='translate({on_row(82, 0.6)}) rotate(-32)'>{stroke(threads, 1.3, ink.black)}{stroke(threads, 0.9, "#d9c38f")}</g>\n"
 }
 
-// Draws it with the top left of its bounds at the origin, in the plate's own units.
-pub fn draw(variety: Variety) -> Html {
+// Draws it in the plate's own units. Before any tilt, the top left of its bounds is at the origin.
+pub fn draw(variety: Variety, paper: Paper) -> Html {
   outline = band(0, last_row)
   markings = match variety {
     :banded => shape(band(15, 18) + band(21, 24), cream, 0.0)
@@ -134,7 +135,12 @@ pub fn draw(variety: Variety) -> Html {
     "<path class='sock' d='{outline}' stroke-width='0.5'/>\n",
     stroke("M88.5 17c-8 1-10 9-5 12s5-6-1-4s-7 10-3 16", 0.55, scarlet),
   ]
-  "<g transform='scale({geometry.units_per_cm / 10})'>\n{parts}</g>\n"
+  scale = (paper.units_per_cm() / 10.0).round_to(4)
+  match paper {
+    :a3 => "<g transform='scale({scale})'>\n{parts}</g>\n"
+    // Upright, the sock is taller than the sheet.
+    :a4 => "<g transform='scale({scale}) rotate(12)'>\n{parts}</g>\n"
+  }
 }
 
 // From the back of the heel to the tip of the toe.
@@ -145,7 +151,8 @@ test "the sock is the size of a real one that has shrunk" {
   expect 65.0 < front[0].distance(back[0]) < 80.0
 }
 
-test "every variety is drawn at four units to the millimetre, as the sheet is" {
-  drawn = draw(each(Variety.all)).into_text()
-  expect drawn.starts_with("<g transform='scale(4)'>") and not drawn.contains("NaN")
+test "every variety is drawn at as many units to the millimetre as the sheet is" {
+  (paper, transform) = each((Paper.a3, "scale(4)"), (Paper.a4, "scale(5.6571) rotate(12)"))
+  drawn = draw(each(Variety.all), paper).into_text()
+  expect drawn.starts_with("<g transform='{transform}'>") and not drawn.contains("NaN")
 }
