@@ -3,6 +3,7 @@ import io
 import ./answer_plate
 import ./blotting { Level }
 import ./hints
+import ./papers { Paper }
 import ./puzzle_plate
 import ./survey
 
@@ -13,12 +14,13 @@ data Options {
   seed: Int,             // a signed 64-bit number; the same one always gives the same plates
   level: Level = :easy,  // how much of the notes is blotted out
   answer: Bool,          // draw the second plate, which reveals the route and the sock
+  paper: Paper = :a3,    // the sheet to fit the plate to; the sock is life size on either
   hint: HintCount?,      // print the first N hints, in place of a plate
   out: cli.File?,        // save the plate or the hints here, and don't print them
 } where not answer or hint is none, "--hint can't be used with --answer"
 
 Options is cli.Cli {
-  seed as "SEED", level as "--level", hint as "--hint N", out as "-o --out FILE"
+  seed as "SEED", level as "--level", paper as "--paper", hint as "--hint N", out as "-o --out FILE"
 }
 
 fn main() -> u8 {
@@ -28,9 +30,9 @@ fn main() -> u8 {
   output = if options.hint is some(count) {
     hints.all(surveyed, printed).first_items(count).map(hint => "{hint}\n").join("")
   } else if options.answer {
-    answer_plate.draw(surveyed, options.level, printed, :a3)
+    answer_plate.draw(surveyed, options.level, printed, options.paper)
   } else {
-    puzzle_plate.draw(surveyed, options.level, printed, :a3)
+    puzzle_plate.draw(surveyed, options.level, printed, options.paper)
   }
 
   io.save_or_print(options.out?.path(), add => add(output)) catch e {

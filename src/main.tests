@@ -120,3 +120,46 @@ test "the hints are for the level that's asked for" with scenarios {
     expect run_command("1 --level {level} --hint 99").stdout.count("\n") == count
   })
 }
+
+test "A3 is the default, and either plate goes on A4 at every level" with scenarios {
+  with_tool(() => {
+    plate = "{each("7", "48 --level medium", "2027 --level hard")} {each("", "--answer")}"
+    expect run_command("{plate} --paper a3") == run_command(plate)
+    printed = run_command("{plate} --paper a4")
+    expect printed.exit_code == 0 and printed.stdout.contains(" width='297mm' height='210mm' ")
+    expect run_command("{plate} --paper a4 --out plate.svg") == CommandResult {}
+    expect read_file("plate.svg") == printed.stdout
+  })
+}
+
+test "the paper doesn't change the hints" with scenarios {
+  with_tool(() => {
+    paper = "--paper {each("a3", "a4")}"
+    (rest, stdout) = each(
+      (
+        "2027 --hint 2",
+        "Darkest to palest: 5, 8, 7, 6, 2, 3, 1, 4.\nNo. 5 passed the sock to No. 8 at Basket A.\n",
+      ),
+      ("48 --level medium --hint 1", "Darkest to palest: 2, 3, 8, 7, 1, 5, 4, 6.\n"),
+    )
+    expect run_command("{rest} {paper}") == CommandResult { stdout }
+    expect run_command("7 --level hard --hint 99 {paper}")
+      == run_command("7 --level hard --hint 99")
+  })
+}
+
+test "an unknown or missing paper is refused, even with hints" with scenarios {
+  with_tool(() => {
+    paper = each("a5", "A4", "letter", "", "--answer")
+    refused = run_command("7 --out plate.svg {each("", "--hint 1")} --paper {paper}")
+    expect refused.exit_code == 2 and refused.stdout == "" and refused.stderr.contains("--paper")
+    expect read_file("plate.svg") is none
+  })
+}
+
+test "--help lists the papers" with scenarios {
+  with_tool(() => {
+    help = run_command("--help").stdout
+    expect help.contains("--paper") and help.contains("(one of a3, a4) (a3 by default)")
+  })
+}
