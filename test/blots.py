@@ -217,11 +217,11 @@ def timed(*arguments):
     return sheet
 
 
-def check(seed):
-    easy, easy_answer = plate(str(seed)), plate(str(seed), "--answer")
+def check(seed, *paper):
+    easy, easy_answer = plate(str(seed), *paper), plate(str(seed), "--answer", *paper)
     truth = {entry: place for card in classed(easy, "specimen") for entry, place in read_notes(card).items()}
     for level in LEVELS:
-        arguments = [str(seed), "--level", level.name]
+        arguments = [str(seed), "--level", level.name, *paper]
         sheet, answer = timed(*arguments), timed(*arguments, "--answer")
         assert f"PLATE I · SURVEY NO. {seed} · {level.name.upper()}" in words(sheet)
         assert f"PLATE II · SURVEY NO. {seed} · {level.name.upper()}" in words(answer)
@@ -238,9 +238,10 @@ def check(seed):
         check_hints(printed(*arguments, "--hint", "99").decode().splitlines(), puzzle, filling)
 
 
-for seed in SEEDS:
-    try:
-        check(seed)
-    except Exception:
-        print(f"seed {seed} failed")
-        raise
+if __name__ == "__main__":
+    for seed in SEEDS:
+        try:
+            check(seed)
+        except Exception:
+            print(f"seed {seed} failed")
+            raise

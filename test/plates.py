@@ -7,7 +7,8 @@ import re
 import subprocess
 import xml.etree.ElementTree as ElementTree
 
-MM = 4  # units of the page
+MM = 4  # units of the page to a millimetre of A3. A4 has the same units, and so more to a millimetre.
+A4 = ["--paper", "a4"]
 
 
 def printed(*arguments):
@@ -18,13 +19,19 @@ def printed(*arguments):
 
 def plate(*arguments):
     sheet = ElementTree.fromstring(printed(*arguments))
-    assert (sheet.get("width"), sheet.get("height")) == ("420mm", "297mm")
+    width, height = (297, 210) if "a4" in arguments else (420, 297)
+    assert (sheet.get("width"), sheet.get("height")) == (f"{width}mm", f"{height}mm")
     assert sheet.get("viewBox") == f"0 0 {420 * MM} {297 * MM}"
-    place_on_page(sheet, 0, 1)
+    assert sheet.get("preserveAspectRatio") is None  # so a viewer neither stretches nor crops it
+    place_on_page(sheet, 0, 1, max(420 * MM / width, 297 * MM / height))
     return sheet
 
 
-def place_on_page(node, offset, factor):
+def is_a4(sheet):
+    return sheet.get("width") == "297mm"
+
+
+def place_on_page(node, offset, factor, per_mm):
     """Records where a node's points go. As complex numbers, that's `offset + factor * point`."""
     for kind, arguments in re.findall(r"(\w+)\((.*?)\)", node.get("transform", "")):
         if kind == "translate":
@@ -32,11 +39,11 @@ def place_on_page(node, offset, factor):
         else:
             [amount] = numbers(arguments)
             factor *= {"scale": amount, "rotate": cmath.rect(1, math.radians(amount))}[kind]
-    node.set("placing", (offset, factor))
+    node.set("placing", (offset, factor, per_mm))
     for child in node:
         for paint in ["fill", "stroke"]:
             child.attrib.setdefault(paint, node.get(paint))
-        place_on_page(child, offset, factor)
+        place_on_page(child, offset, factor, per_mm)
 
 
 def numbers(text):
@@ -61,7 +68,7 @@ def words(node):
 
 
 def on_page(node, x, y):
-    offset, factor = node.get("placing")
+    offset, factor, _ = node.get("placing")
     spot = offset + factor * complex(x, y)
     return spot.real, spot.imag
 
@@ -73,6 +80,16 @@ def position(node):
 
 def length(node, name):
     return float(node.get(name)) * abs(node.get("placing")[1])
+
+
+def units_per_mm(node):
+    return node.get("placing")[2]
+
+
+def millimetres(node, name):
+    """A length on the printed sheet. A4's millimetre isn't a round number of units, so there it's to a hundredth."""
+    exact = length(node, name) / units_per_mm(node)
+    return exact if units_per_mm(node) == MM else round(exact, 2)
 
 
 def points(path):

@@ -7,7 +7,8 @@ import re
 from collections import namedtuple
 
 from plates import (MM, box_of, classed, contrast, corners, find_map, gap_between, gray, ink_along, is_clear_of,
-                    is_inside, length, lettering_box, nearest, plate, points, position, strokes, tagged, words)
+                    is_a4, is_inside, length, lettering_box, millimetres, nearest, numbers, plate, points, position,
+                    strokes, tagged, units_per_mm, words)
 
 CROWDED = [1505, 2846, 4954, 12663, 14523, 15725, 20675, 30756]  # maps with little room for the route
 FULL = [223, 1532, 1572, 2023, 3918, 4853]  # maps with few clear spots for one of its numbers, or none
@@ -41,7 +42,7 @@ def count_specks(cloth, color):
     """Each speck has to be big enough to see, dark against the cloth, and apart from the rest."""
     specks = tagged(cloth, "circle")
     for speck in specks:
-        assert 2 * length(speck, "r") >= 0.5 * MM
+        assert 2 * length(speck, "r") >= 0.5 * units_per_mm(speck)
         assert contrast(speck.get("fill"), color) >= 3  # what WCAG asks of a graphic
     discs = [(position(speck), length(speck, "r")) for speck in specks]
     for (a, a_radius), (b, b_radius) in itertools.combinations(discs, 2):
@@ -52,7 +53,7 @@ def count_specks(cloth, color):
 def read_quadrat(quadrat):
     """Returns the color of a square centimetre of cloth, and its number of specks."""
     [square] = tagged(quadrat, "rect")
-    assert length(square, "width") == length(square, "height") == 10 * MM
+    assert millimetres(square, "width") == millimetres(square, "height") == 10
     assert all(is_inside(position(speck), corners(square)) for speck in tagged(quadrat, "circle"))
     return square.get("fill"), count_specks(quadrat, square.get("fill"))
 
@@ -67,7 +68,7 @@ def read_specimen(card, sheet):
     [pattern] = [each for each in tagged(sheet, "pattern")
                  if stippled.get("fill") == f"url(#{each.get('id')})"]
     assert stippled.get("d") == dyed.get("d") and count_specks(pattern, color) == specks
-    assert length(pattern, "width") == length(pattern, "height") == 10 * MM
+    assert millimetres(pattern, "width") == millimetres(pattern, "height") == 10
 
     texts = words(card)
     notes = dict(zip(texts, texts[1:]))
@@ -107,7 +108,7 @@ def check_scale(sheet, specimens):
     squares = sorted(classed(key, "quadrat"), key=position)
     assert list(map(read_quadrat, squares)) == [(s["color"], s["specks"]) for s in specimens]
 
-    tops = [(x + 5 * MM, y) for x, y in map(position, squares)]
+    tops = [(x + 5 * units_per_mm(sheet), y) for x, y in map(position, squares)]
     names = [nearest(tagged(key, "text"), top).text for top in tops]
     assert names[0] == "Shocking rose" and names[-1] == "Faintest blush" and len(set(names)) == 8
     return names
@@ -205,19 +206,26 @@ def find_suspects(trail, rest, unvisited):
 
 
 def check_life_size(answer):
-    assert length(classed(answer, "ruler")[0], "width") == 100 * MM
+    assert millimetres(classed(answer, "ruler")[0], "width") == 100
+    assert f"10 cm, when printed on {'A4' if is_a4(answer) else 'A3'} at full size" in words(answer)
 
     outline = points(classed(answer, "sock")[0])
-    heel, toe = max(outline), min(outline)
+
+    # They're its farthest points to the right and the left, when it's held upright.
+    upright = numbers(classed(answer, "sock")[0].get("d"))[::2]
+    (_, heel), (_, toe) = max(zip(upright, outline)), min(zip(upright, outline))
     stated = int(re.search(r"(\d+) mm from heel to toe", " ".join(words(answer)))[1])
-    assert abs(math.dist(heel, toe) / MM - stated) < 3
+    assert abs(math.dist(heel, toe) / units_per_mm(answer) - stated) < 3
 
 
 def check_whole_sock(answer):
-    """The sock is inside the frame, beside the map and the table, and under no lettering."""
+    """The sock is inside the frame, clear of the map, and under no lettering. On A3 it's all to the right
+    of the map and the table, and on A4 its foot passes below the map."""
     outline = points(classed(answer, "sock")[0])
-    left = position(find_map(answer))[0] + 850
+    map_x, map_y = position(find_map(answer))
+    left = 32 if is_a4(answer) else map_x + 850
     assert all(left < x < 1648 and 32 < y < 1156 for x, y in outline), "part of the sock is out of sight"
+    assert is_clear_of((map_x - 10, map_y - 10, map_x + 850, map_y + 640), outline, 2), "the sock is on the map"
     for text in tagged(answer, "text"):
         if position(text)[0] > left:
             assert is_clear_of(lettering_box(text), outline, 2) and not is_inside(position(text), outline)
@@ -382,8 +390,8 @@ def check_story(answer, undisturbed, habitat):
     assert told[1] == undisturbed and told[2].upper() == habitat.name
 
 
-def check(seed):
-    puzzle, answer = plate(str(seed)), plate(str(seed), "--answer")
+def check(seed, *paper):
+    puzzle, answer = plate(str(seed), *paper), plate(str(seed), "--answer", *paper)
     assert f"PLATE I · SURVEY NO. {seed}" in words(puzzle)
     assert f"PLATE II · SURVEY NO. {seed}" in words(answer)
 

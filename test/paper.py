@@ -1,0 +1,64 @@
+#!/usr/bin/env python3
+"""Solves the A4 plates as solve.py and blots.py solve the A3 ones, measuring the specks and the sock on
+the smaller sheet. It also checks that each is the same puzzle as on A3, with nothing left out."""
+import math
+from collections import Counter
+
+import blots
+import solve
+from plates import A4, box_of, classed, gap_between, lettering_box, plate, points, tagged, units_per_mm, words
+
+SEEDS = [*range(24), 48, 2027, 4954, -2**63, 2**63 - 1]
+HARDER = [0, 7, 48, 2027, -2**63]
+
+
+def check_nothing_left_out(a3, a4):
+    """Both have the same words in the same order, and as many of each kind of shape."""
+    assert " ".join(words(a4)) == " ".join(words(a3)).replace("printed on A3", "printed on A4")
+    for tag in ["path", "rect", "circle", "pattern"]:
+        kinds = [Counter(shape.get("class") for shape in tagged(sheet, tag)) for sheet in (a3, a4)]
+        assert kinds[0] == kinds[1]
+
+
+def check_squares_are_clear(puzzle):
+    """The squares of cloth haven't shrunk with the rest, and they mustn't crowd any lettering."""
+    for quadrat in classed(puzzle, "quadrat"):
+        square = box_of(tagged(quadrat, "rect")[0])
+        assert all(gap_between(square, lettering_box(text)) >= 2 for text in tagged(puzzle, "text"))
+
+
+def sock_in_mm(answer):
+    """How far each point of its outline is from two others, which a tilt doesn't change."""
+    outline = points(classed(answer, "sock")[0])
+    return [math.dist(start, spot) / units_per_mm(answer) for start in (outline[0], outline[99]) for spot in outline]
+
+
+def check(seed):
+    for level in ["easy", "medium", "hard"] if seed in HARDER else ["easy"]:
+        for option in [[], ["--answer"]]:
+            arguments = [str(seed), "--level", level, *option]
+            a3, a4 = plate(*arguments), plate(*arguments, *A4)
+            check_nothing_left_out(a3, a4)
+            assert solve.map_marks(a4) == solve.map_marks(a3)
+            if option:
+                assert all(abs(a - b) < 0.01 for a, b in zip(sock_in_mm(a3), sock_in_mm(a4), strict=True))
+            else:
+                check_squares_are_clear(a4)
+                for card, a3_card in zip(classed(a4, "specimen"), classed(a3, "specimen"), strict=True):
+                    assert solve.read_specimen(card, a4) == solve.read_specimen(a3_card, a3)
+
+    if seed in HARDER:
+        blots.check(seed, *A4)
+    return solve.check(seed, *A4)
+
+
+covers = set()
+for seed in SEEDS:
+    try:
+        covers.add(check(seed))
+    except Exception:
+        print(f"seed {seed} failed")
+        raise
+
+# Each hiding place has its own words to fit around the sock.
+assert len(covers) == 10, f"only these hiding places came up: {covers}"
