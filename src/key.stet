@@ -128,10 +128,11 @@ fn figures(census: Census) -> Html {
 
 // Each shade has a box for a specimen's number, with a ring on the way to the next for a crossing.
 fn scale(paper: Paper) -> Html {
-  // The squares take more units on A4, which leaves less for the boxes below them.
-  (square_top, box_top, box_height) = match paper {
-    :a3 => (9.0, 55.0, 38.0)
-    :a4 => (6.0, 66.0, 32.0)
+  // The squares take more units on A4, which leaves less for the boxes below them. A3's "No." would
+  // be too small to read there.
+  (square_top, box_top, box_height, prompt_size) = match paper {
+    :a3 => (9.0, 55.0, 38.0, 9.0)
+    :a4 => (6.0, 66.0, 32.0, 12.0)
   }
 
   middle = box_top + box_height / 2.0
@@ -142,7 +143,7 @@ fn scale(paper: Paper) -> Html {
     parts.push(label(point(x, 0.0), shade.title, 14.0, :italic, :middle))
     parts.push(stipple.quadrat(point(x - paper.units_per_cm() / 2.0, square_top), shade, paper))
     parts.push(ink.shape("M{x - 20.0} {box_top}h40v{box_height}h-40z", "#ffffff", 0.9))
-    parts.push(label(point(x - 17.0, box_top + 10.0), "No.", 9.0, :italic))
+    parts.push(label(point(x - 17.0, box_top + 10.0), "No.", prompt_size, :italic))
     if i > 0 {
       ring = x - pitch / 2.0
       parts.push(stroke("M{x - pitch + 23.0} {middle}H{x - 23.0}m-5-3l5 3l-5 3", 0.8))

@@ -14,8 +14,8 @@ import subprocess
 import sys
 from concurrent.futures import ThreadPoolExecutor
 
-from plates import (MM, box_of, classed, find_map, ink_along, is_clear_of, is_inside, plate, points, position,
-                    printed, strokes, tagged)
+from plates import (MM, box_of, classed, find_map, ink_along, is_a4, is_clear_of, is_inside, plate, points,
+                    position, printed, strokes, tagged, units_per_mm)
 
 FACES = ["Times New Roman", "DejaVu Serif"]
 
@@ -26,21 +26,24 @@ DRAWN = [*([str(seed)] for seed in [0, 1, 7, 2027, 2846, -2**63]),
 MEASURED = [[str(seed), *option] for seed in [*range(30), -2**63] for option in [[], ["--answer"]]]
 MEASURED += [[str(seed), "--level", level, *option] for seed in [*range(6), -2**63]
              for level in ["medium", "hard"] for option in [[], ["--answer"]]]
-ZOOM = 3  # pixels to a unit, which is about 300 to the inch
+PIXELS_PER_MM = 12  # about 300 to the inch
+RIM_MM = 4  # what a home printer can't reach
 
 # For each plate, this reports each label's box. For one that's drawn, it adds the gray pixels of the
 # squares and the spots that it's asked for, how much of each label shows, and how much of it has some
-# other mark behind it or over it. A label's pixels are those that it would ink on a blank page.
+# other mark behind it or over it. A label's pixels are those that it would ink on a blank page. It also
+# gives the darkest gray in the sheet's rim.
 PAGE = """<!doctype html><meta charset=utf-8><body><script>
-const [plates, zoom] = %s;
+const [plates, zoom, rim] = %s;
 
 async function draw(svg) {
   const image = new Image();
   image.src = "data:image/svg+xml," + encodeURIComponent(new XMLSerializer().serializeToString(svg));
   await new Promise(loaded => image.onload = loaded);
-  const canvas = new OffscreenCanvas(1680 * zoom, 1188 * zoom).getContext("2d", {willReadFrequently: true});
+  const size = [1680, 1188].map(units => Math.ceil(units * zoom));
+  const canvas = new OffscreenCanvas(...size).getContext("2d", {willReadFrequently: true});
   canvas.fillStyle = "white";
-  canvas.fillRect(0, 0, 1680 * zoom, 1188 * zoom);
+  canvas.fillRect(0, 0, ...size);
   canvas.drawImage(image, 0, 0, 1680 * zoom, 1188 * zoom);
   return (...box) => {
     const rgba = canvas.getImageData(...box.map(units => Math.round(units * zoom))).data;
@@ -86,7 +89,9 @@ async function look({source, squares, spots, is_drawn}) {
     label.struck = inked.filter(i => Math.abs(behind[i] - paper) >= 48).length;
   }
   const pixel = ([x, y]) => whole(x - 0.5 / zoom, y - 0.5 / zoom, 1 / zoom, 1 / zoom)[0];
-  return {labels, squares: squares.map(box => whole(...box)), spots: spots.map(pixel)};
+  const edges = [[0, 0, 1680, rim], [0, 1188 - rim, 1680, rim], [0, 0, rim, 1188], [1680 - rim, 0, rim, 1188]];
+  const darkest = edges.flatMap(box => whole(...box)).reduce((a, b) => Math.min(a, b));
+  return {labels, squares: squares.map(box => whole(...box)), spots: spots.map(pixel), rim: darkest};
 }
 
 (async () => {
@@ -98,9 +103,9 @@ async function look({source, squares, spots, is_drawn}) {
 </script>"""
 
 
-def look_at(browser, requests, name):
+def look_at(browser, requests, per_mm, name):
     with open(f"{name}.html", "w", encoding="utf-8") as page:
-        page.write(PAGE % json.dumps([requests, ZOOM]).replace("</", "<\\/"))
+        page.write(PAGE % json.dumps([requests, PIXELS_PER_MM / per_mm, RIM_MM * per_mm]).replace("</", "<\\/"))
 
     # Chromium refuses to start its sandbox as root. The page is our own.
     flags = ["--headless", "--disable-gpu", f"--user-data-dir={name}", "--virtual-time-budget=600000"]
@@ -178,6 +183,13 @@ def rooms(sheet):
         yield from ((text, box(left, left + 860)) for text in texts)
         yield from columns([text for text in texts if position(text)[0] in starts], starts, left + 860)
 
+    # On A4 the itinerary is narrower, with its headings two deep. Its legend runs on below the sock's toe.
+    for table in classed(sheet, "itinerary") if is_a4(sheet) else []:
+        *cells, _ = table.findall("{*}text")
+        starts = sorted({position(text)[0] for text in cells})
+        assert len(starts) == 3
+        yield from columns(cells, starts, position(drawn)[0] + 522)
+
     captions = [*drawn.findall("{*}text"), *(line for cover in classed(drawn, "cover") for line in cover)]
     for outline in map(points, classed(drawn, "habitat")):
         yield from ((text, outline) for text in captions if is_inside(position(text), outline))
@@ -235,6 +247,7 @@ def check(sheet, report):
     showing = list({(text.text, position(text)): labels[text] for text in texts}.values())
     check_apart(showing)
     if "squares" in report:
+        assert report["rim"] == 245, f"there's a gray of {report['rim']} near an edge, and not bare paper"
         check_showing(showing)
         if classed(sheet, "specimen"):
             check_shades(classed(sheet, "quadrat"), report["squares"])
@@ -246,7 +259,8 @@ def check(sheet, report):
 
 def inside_frame(quadrat):
     x, y = position(quadrat)
-    return [x + 1, y + 1, 10 * MM - 2, 10 * MM - 2]
+    side = 10 * units_per_mm(quadrat)
+    return [x + 1, y + 1, side - 2, side - 2]
 
 
 def set_in(face, svg):
@@ -262,26 +276,30 @@ def skip(reason):
     sys.exit(0)
 
 
-browser = shutil.which("chromium") or shutil.which("google-chrome") or skip("it needs Chromium")
-installed = subprocess.run("fc-list : family", shell=True, capture_output=True, text=True).stdout.split("\n")
-if "DejaVu Serif" not in installed or not {"Times New Roman", "Liberation Serif"} & set(installed):
-    skip("it needs DejaVu Serif, and Times New Roman or Liberation Serif")
+def main(drawn, measured):
+    browser = shutil.which("chromium") or shutil.which("google-chrome") or skip("it needs Chromium")
+    installed = subprocess.run("fc-list : family", shell=True, capture_output=True, text=True).stdout.split("\n")
+    if "DejaVu Serif" not in installed or not {"Times New Roman", "Liberation Serif"} & set(installed):
+        skip("it needs DejaVu Serif, and Times New Roman or Liberation Serif")
 
-cases = [(arguments, printed(*arguments), plate(*arguments)) for arguments in DRAWN + MEASURED]
+    cases = [(arguments, printed(*arguments), plate(*arguments)) for arguments in drawn + measured]
+    [per_mm] = {units_per_mm(sheet) for _, _, sheet in cases}
+
+    def reports_in(face):
+        requests = [{"source": set_in(face, svg), "is_drawn": i < len(drawn),
+                     "spots": spots_on(sheet) if i < len(drawn) else [],
+                     "squares": list(map(inside_frame, classed(sheet, "quadrat")))}
+                    for i, (_, svg, sheet) in enumerate(cases)]
+        return look_at(browser, requests, per_mm, face.split()[0])
+
+    for face, reports in zip(FACES, ThreadPoolExecutor().map(reports_in, FACES)):
+        for (arguments, _, sheet), report in zip(cases, reports, strict=True):
+            try:
+                check(sheet, report)
+            except Exception:
+                print(f"{' '.join(arguments)} failed, in {face}")
+                raise
 
 
-def reports_in(face):
-    requests = [{"source": set_in(face, svg), "is_drawn": i < len(DRAWN),
-                 "spots": spots_on(sheet) if i < len(DRAWN) else [],
-                 "squares": list(map(inside_frame, classed(sheet, "quadrat")))}
-                for i, (_, svg, sheet) in enumerate(cases)]
-    return look_at(browser, requests, face.split()[0])
-
-
-for face, reports in zip(FACES, ThreadPoolExecutor().map(reports_in, FACES)):
-    for (arguments, _, sheet), report in zip(cases, reports, strict=True):
-        try:
-            check(sheet, report)
-        except Exception:
-            print(f"{' '.join(arguments)} failed, in {face}")
-            raise
+if __name__ == "__main__":
+    main(DRAWN, MEASURED)

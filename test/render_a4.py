@@ -1,0 +1,12 @@
+#!/usr/bin/env python3
+"""Looks at the A4 plates as render.py does at the A3 ones, with as many pixels to the inch."""
+import render
+from plates import A4
+
+# These have each of the three socks.
+DRAWN = [["7"], ["48", "--level", "medium"], ["2027", "--level", "hard"], ["6", "--answer"],
+         ["4", "--level", "hard", "--answer"], ["2027", "--level", "medium", "--answer"]]
+MEASURED = [[str(seed), "--level", level, *option] for seed in [*range(10), -2**63]
+            for level in ["easy", "hard"] for option in [[], ["--answer"]]]
+
+render.main([arguments + A4 for arguments in DRAWN], [arguments + A4 for arguments in MEASURED])
