@@ -49,7 +49,7 @@
 - No word or number on the map is struck through or covered, in either face. The arrows go around
   them all, though they may cross a picture.
 - `--out` replaces a file that's already there, and doesn't make a missing folder.
-- On A4, the map, the lettering and the boxes to pencil in are 71% of their size on A3. What has a
-  real size keeps it: the specks, each square centimetre of cloth, the sock and its ruler.
+- On A4, the map, the lettering and the boxes to pencil in are about 70% of their size on A3. What
+  has a real size keeps it: the specks, each square centimetre of cloth, the sock and its ruler.
 - To make room for the sock on A4, plate II tilts it, has its heading below the map, and gives each
   wash two lines of the table.

@@ -8,11 +8,17 @@ all, and you can track it down with a pencil. A second plate reveals its route, 
     tmp/main 7 > puzzle.svg                     # plate I, for seed 7
     tmp/main 7 --answer --out answer.svg        # plate II
     tmp/main 7 --level hard > puzzle.svg        # or medium; the default is easy
+    tmp/main 7 --paper a4 > puzzle.svg          # for a home printer; the default is a3
     tmp/main 7 --level hard --hint 3            # the first three hints for that plate
 
-The seed is any whole number from -2^63 to 2^63 - 1. Both plates are A3 landscape, and the sock is
-life size when they're printed at full size. The exit code is 2 for a wrong command line, and 1 if a
-plate or the hints can't be saved.
+The seed is any whole number from -2^63 to 2^63 - 1. The exit code is 2 for a wrong command line,
+and 1 if a plate or the hints can't be saved.
+
+Both plates are landscape, on A3 or with `--paper a4` on one A4 sheet, where all but the background
+stays at least 4 mm from the edges. **Print at full size, and not "fit to page".** Then the sock is
+life size on either paper, and the specks are just as large. The map and the lettering are smaller on
+A4, and plate II is rearranged around the sock. The paper never changes the puzzle or its hints, so
+a plate II on one answers a plate I on the other.
 
 The plates are lettered in Times. A viewer that lacks it narrows its own face to the same widths, so
 long as it obeys SVG's `textLength`, as browsers do.
@@ -88,6 +94,11 @@ made from. Nothing is proved about where things stand on the map, the SVG or the
   pixels that no label is faint, covered or struck through, and counts the specks in each square.
   Each arrow has to show along its length, and so does the whole sock. No other viewer is checked,
   and nor is a real printer.
+- **That A4 has the same puzzle, and all of it.** For 29 seeds, five of them at every level,
+  test/paper.py solves the A4 plates as above, and measures the specks, the ruler and the sock in
+  millimetres. It checks that they have the same words, map and specimens as on A3, and as many
+  shapes. test/render_a4.py checks the lettering for eleven seeds, and looks at six plates in gray
+  at 300 pixels to the inch, where the outer 4 mm have to be bare.
 - **That the shades are needed:** without them, the notes fit at least three hiding places. This is
   checked on every call too.
 - That specimen numbers don't follow the shades, and that each basket or table is the answer about
@@ -96,11 +107,12 @@ made from. Nothing is proved about where things stand on the map, the SVG or the
   that the soap machine is against the back wall.
 - **That a seed keeps its puzzle from one release to the next.** src/survey.tests pins the
   specimens, the map and the roost of 400 seeds, and src/blotting.tests their blots and clues.
-  test/reprint.sh pins the plates of 102, byte for byte, so that they're never redrawn by accident.
+  test/reprint.sh pins the plates of 102 on both papers, byte for byte, so that they're never
+  redrawn by accident.
 
 `stet prove --thorough` checks the proofs, and `stet test --thorough --scripts` runs the tests. The
-scripts need python3. test/render.py is skipped unless it finds Chromium, DejaVu Serif, and either
-Times New Roman or Liberation Serif.
+scripts need python3. test/render.py and test/render_a4.py are skipped unless they find Chromium,
+DejaVu Serif, and either Times New Roman or Liberation Serif.
 
 ## Where things are
 In src/, clues.stet and shades.stet have the rules. survey.stet turns a seed into a migration
@@ -108,4 +120,5 @@ In src/, clues.stet and shades.stet have the rules. survey.stet turns a seed int
 blotting.stet chooses a level's blots and sightings, evidence.stet holds what's left for a reader to
 see, and deducing.stet restores it. hints.stet puts that into words.
 puzzle_plate.stet and answer_plate.stet draw the plates, with the other modules as their pens.
-route.stet draws the arrows, along ways that pathfinder.stet finds.
+papers.stet has the sheets' sizes, and route.stet draws the arrows, along ways that pathfinder.stet
+finds.
