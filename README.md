@@ -43,14 +43,16 @@ in a circle is a machine's. **A number belongs to the one arrow that touches its
 has no clear spot for it, any other arrow breaks off short of the tag, and carries on beyond.
 
 ## What's proved
-These hold for every seed that gives a puzzle.
+The proofs are about the puzzle that a seed makes, before it's drawn. Nothing is proved about the
+plates on either paper, where things stand on the map, or the words of the instructions and hints.
+
 - There's one specimen of each of the eight shades, and it has the load from that shade's wash. No
   two have as many specks, and every load has a washer to itself.
 - In order of their specks, each specimen shares exactly one basket or table with the next, the
   earlier load after its wash and the later before its own. The sock changes loads there. A load
-  uses its table both before and after, and that its notes say so is only tested.
+  counts as using its table both before and after its wash.
 - Each basket and table has exactly one habitat, and no two habitats have the same hiding place. One
-  of those is behind the soap machine. The floor plan has eight washers and six dryers.
+  of those is behind the soap machine. There are eight washers and six dryers.
 - A reader who strikes off the shared places is left with exactly one habitat, and so one hiding
   place. That's the roost that plate II is given to draw.
 - Each shade is at least 15 levels of 255 lighter in gray than the one before, and has at least a
@@ -58,17 +60,16 @@ These hold for every seed that gives a puzzle.
 - At every level, each letter that can be read, each census figure and each sighting is true.
   Which walls a habitat touches is only tested.
 - Once the shades are ordered, the true letters are the only way of filling the blots that fits the
-  rules and those clues. A letter is never ruled out if some filling that fits has it.
-- Easy has no blots, census or sightings. Medium has six blots and a census, and hard has twelve, a
-  census and three sightings.
+  rules and those clues. The reasoning behind the hints never rules out a letter that could be
+  right. That a reader can follow it without guessing is only tested.
+- Medium and hard have a census, and easy has none. Every seed has the number of blots and sightings
+  that's set for its level. That those are none at easy, six blots at medium, and twelve blots and
+  three sightings at hard is only tested.
 
-That the loads meet as they should, and leave just one place, is because those rules are checked on
-every call: the program invents loads until some pass that check. In the same way, it tries blots
-until there are enough and it can deduce them all. That it always finds some, within a second, and
-draws them without a panic, is only tested. The slowest of 400,000 seeds took 0.1 s to blot.
-
-The proofs stop at the survey and its clues, which are the data that the plates and the hints are
-made from. Nothing is proved about where things stand on the map, the SVG or the hints' words.
+Some of these hold because they're checked on every call. The program invents loads until they meet
+as they should and leave just one place. Then it tries blots until there are enough, and it can
+deduce them all. That it always succeeds, within a second and without a panic, is only tested. The
+slowest of 400,000 seeds took 0.1 s to blot.
 
 ## What's only tested
 - **That the plates show the survey faithfully.** For 170 seeds, test/solve.py solves plate I from
