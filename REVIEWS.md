@@ -37,3 +37,25 @@
 test/solve.py wants a millimetre of A3 between a tag and the middle of any other arrow. Seven of
 those 10,900 seeds leave less, on either paper. The closest is -7422982538029278823, at tag No. 2.
 The two don't touch, so README.md's rule holds.
+
+## 2027-01-07, a second look
+**No bug found,** and no new question. The two above still stand.
+
+### What was tried
+- **Plates printed by older releases.** Built the first release (b3d754d), the last before the levels
+  (a83e11e) and the last before `--paper` (8c6f579), and compared 1,500 seeds with today's, half of
+  them from the whole 64-bit range. Specimens, map and roost match the first two. Both A3 plates and
+  the hints match the third byte for byte, at a level picked at random for each seed.
+- **A seed that can't be blotted.** A scratch caller counted the tries for a million more seeds, at
+  medium and at hard. None panicked or needed over 1,500 tries, which would take about 0.2 s.
+- **Plate II's arrows, rather than its tags.** Searched 80,000 more routes for an arrow near a word,
+  a long break, a stub, or two arrows that run together. All that it flagged pass test/solve.py's
+  checks. In four seeds, such as 1020703, two arrows run together for a short way. That one can
+  still be followed, and no rule forbids it.
+- **Guessing without the shades.** Over 4,000 easy plates, the least used basket or table is the
+  answer one time in five, against one in eight by chance. That doesn't give it away.
+- **A black-and-white laser printer.** In an imitation of its halftone at 600 dots to the inch, the
+  specks of the three darkest shades on A4 can still be counted. No real printer was tried.
+- **Saving and hints.** A save that runs out of room exits with 1 and keeps the old file, and a
+  closed or full standard output exits with 1. Also tried a 254-letter name, one that isn't UTF-8,
+  `--out -`, `--out /dev/stdout` into a log, a private file, and negative and huge hint counts.
