@@ -107,10 +107,8 @@ def look_at(browser, requests, per_mm, name):
     with open(f"{name}.html", "w", encoding="utf-8") as page:
         page.write(PAGE % json.dumps([requests, PIXELS_PER_MM / per_mm, RIM_MM * per_mm]).replace("</", "<\\/"))
 
-    # Chromium refuses to start its sandbox as root. The page is our own.
-    flags = ["--headless", "--disable-gpu", f"--user-data-dir={name}", "--virtual-time-budget=600000"]
-    flags += ["--no-sandbox"] if os.geteuid() == 0 else []
-    dumped = subprocess.run([browser, *flags, "--dump-dom", "file://" + os.path.abspath(f"{name}.html")],
+    flags = ["--headless", f"--user-data-dir={name}", "--virtual-time-budget=600000"]
+    dumped = subprocess.run([*browser, *flags, "--dump-dom", "file://" + os.path.abspath(f"{name}.html")],
                             check=True, capture_output=True, encoding="utf-8", timeout=300).stdout
     return json.loads(html.unescape(re.search(r"<body><pre>(.*)</pre>", dumped)[1]))
 
@@ -276,8 +274,14 @@ def skip(reason):
     sys.exit(0)
 
 
-def main(drawn, measured):
+def find_browser():
+    """Returns the command that starts Chromium, which refuses to start its sandbox as root. The pages are our own."""
     browser = shutil.which("chromium") or shutil.which("google-chrome") or skip("it needs Chromium")
+    return [browser, "--disable-gpu", *(["--no-sandbox"] if os.geteuid() == 0 else [])]
+
+
+def main(drawn, measured):
+    browser = find_browser()
     installed = subprocess.run("fc-list : family", shell=True, capture_output=True, text=True).stdout.split("\n")
     if "DejaVu Serif" not in installed or not {"Times New Roman", "Liberation Serif"} & set(installed):
         skip("it needs DejaVu Serif, and Times New Roman or Liberation Serif")

@@ -1,0 +1,89 @@
+"""Drives Chromium over its DevTools pipe, and reads the PDFs that it prints."""
+import base64
+import contextlib
+import json
+import os
+import re
+import subprocess
+import zlib
+from collections import namedtuple
+
+from plates import numbers
+from render import find_browser
+
+MM_PER_INCH = 25.4
+
+# A printed sheet. `paper`, `plate` and `window` are each a left, bottom, right and top in millimetres.
+# Nothing shows outside the window.
+Sheet = namedtuple("Sheet", "paper plate window label_count")
+
+
+class Tab:
+    def __init__(self, process):
+        self.process, self.unread, self.session = process, b"", {}
+        target = self.call("Target.createTarget", url="about:blank")
+        self.session = self.call("Target.attachToTarget", **target, flatten=True)
+        self.call("Page.enable")
+
+    def send(self, method, **params):
+        self.process.stdin.write(json.dumps({"id": 1, "method": method, "params": params, **self.session}).encode() + b"\0")
+        self.process.stdin.flush()
+
+    def wait_for(self, key, value):
+        while True:
+            while b"\0" not in self.unread:
+                more = self.process.stdout.read1()
+                assert more, "Chromium has stopped"
+                self.unread += more
+            text, self.unread = self.unread.split(b"\0", 1)
+            message = json.loads(text)
+            assert "error" not in message, message
+            if message.get(key) == value:
+                return message
+
+    def call(self, method, **params):
+        self.send(method, **params)
+        return self.wait_for("id", 1)["result"]
+
+    def open(self, file):
+        self.send("Page.navigate", url="file://" + os.path.abspath(file))
+        self.wait_for("method", "Page.loadEventFired")
+
+    def print_to_pdf(self, paper, is_landscape, margin):
+        """Prints at 100%. The paper's two sides and the margin are in millimetres."""
+        margins = {f"margin{side}": margin / MM_PER_INCH for side in ["Top", "Right", "Bottom", "Left"]}
+        printed = self.call("Page.printToPDF", scale=1, landscape=is_landscape, **margins,
+                            paperWidth=min(paper) / MM_PER_INCH, paperHeight=max(paper) / MM_PER_INCH)
+        return base64.b64decode(printed["data"])
+
+
+@contextlib.contextmanager
+def new_tab(*flags):
+    # Chromium reads its commands from descriptor 3, answers on 4, and quits when they close.
+    command = ["sh", "-c", 'exec "$@" 3<&0 4>&1 </dev/null >/dev/null', "sh", *find_browser(), "--remote-debugging-pipe"]
+    with subprocess.Popen([*command, *flags], stdin=subprocess.PIPE, stdout=subprocess.PIPE,
+                          stderr=subprocess.DEVNULL) as process:
+        yield Tab(process)
+
+
+def read_sheets(pdf):
+    """Chromium begins each page by clipping it to a rectangle, and then fills the plate's background."""
+    def in_mm(rectangle, *matrices):
+        x, y, width, height = numbers(rectangle)
+        across, up = [x, x + width], [y, y + height]
+        for matrix in reversed(matrices):
+            x_scale, y_skew, x_skew, y_scale, right, rise = numbers(matrix)
+            assert x_skew == y_skew == 0
+            across, up = [x_scale * x + right for x in across], [y_scale * y + rise for y in up]
+        return [round(points * MM_PER_INCH / 72, 2) for points in (min(across), min(up), max(across), max(up))]
+
+    sheets = []
+    for paper, contents in re.findall(rb"/Type /Page\n.*?/MediaBox \[(.*?)\].*?/Contents (\d+) 0 R", pdf, re.S):
+        stream = re.search(rb"\n%s 0 obj.*?stream\n(.*?)\nendstream" % contents, pdf, re.S)[1]
+        drawing = zlib.decompress(stream).decode()
+        opening = re.match(r"(.*) cm\nq\n(.*) re\nW\* n\nq\n(.*) cm\n.* rg\n.* gs\n(0 0 1680 1188) re\nf\n", drawing)
+        assert opening, f"this page doesn't begin with a plate: {drawing[:300]!r}"
+        page, window, placing, background = opening.groups()
+        sheets.append(Sheet(in_mm(paper.decode()), in_mm(background, page, placing), in_mm(window, page),
+                            drawing.count("\nBT\n")))
+    return sheets
