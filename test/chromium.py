@@ -5,8 +5,11 @@ import json
 import os
 import re
 import subprocess
+import tempfile
+import time
 import zlib
 from collections import namedtuple
+from pathlib import Path
 
 from plates import numbers
 from render import find_browser
@@ -18,9 +21,21 @@ MM_PER_INCH = 25.4
 Sheet = namedtuple("Sheet", "paper plate window label_count")
 
 
+def read_messages(pipe):
+    pieces = []
+    while more := pipe.read1():
+        *endings, rest = more.split(b"\0")
+        for ending in endings:
+            message, pieces = json.loads(b"".join([*pieces, ending])), []
+            assert "error" not in message, message
+            yield message
+        pieces.append(rest)
+    raise EOFError("Chromium has stopped")
+
+
 class Tab:
     def __init__(self, process):
-        self.process, self.unread, self.session = process, b"", {}
+        self.process, self.messages, self.session = process, read_messages(process.stdout), {}
         target = self.call("Target.createTarget", url="about:blank")
         self.session = self.call("Target.attachToTarget", **target, flatten=True)
         self.call("Page.enable")
@@ -30,16 +45,7 @@ class Tab:
         self.process.stdin.flush()
 
     def wait_for(self, key, value):
-        while True:
-            while b"\0" not in self.unread:
-                more = self.process.stdout.read1()
-                assert more, "Chromium has stopped"
-                self.unread += more
-            text, self.unread = self.unread.split(b"\0", 1)
-            message = json.loads(text)
-            assert "error" not in message, message
-            if message.get(key) == value:
-                return message
+        return next(message for message in self.messages if message.get(key) == value)
 
     def call(self, method, **params):
         self.send(method, **params)
@@ -64,6 +70,25 @@ def new_tab(*flags):
     with subprocess.Popen([*command, *flags], stdin=subprocess.PIPE, stdout=subprocess.PIPE,
                           stderr=subprocess.DEVNULL) as process:
         yield Tab(process)
+
+
+def print_from_dialog(file, settings):
+    """Prints as a reader does, from a window that has no screen. The dialog remembers `settings` from its
+    last use, and as this is a kiosk, it saves the PDF without waiting for a click."""
+    profile = Path(tempfile.mkdtemp(dir=".")).resolve()
+    remembered = {"version": 2, "recentDestinations": [{"id": "Save as PDF", "origin": "local"}], **settings}
+    (profile / "Default").mkdir()
+    (profile / "Default/Preferences").write_text(json.dumps({
+        "printing": {"print_preview_sticky_settings": {"appState": json.dumps(remembered)}},
+        "savefile": {"default_directory": str(profile)},
+    }))
+    with new_tab("--ozone-platform=headless", "--kiosk-printing", "--no-first-run", "--disable-background-networking",
+                 f"--user-data-dir={profile}") as tab:
+        tab.open(file)
+        tab.send("Runtime.evaluate", expression="print()")
+        while not (saved := [pdf for pdf in map(Path.read_bytes, profile.glob("*.pdf")) if b"%%EOF" in pdf[-8:]]):
+            time.sleep(0.1)
+        return saved[0]
 
 
 def read_sheets(pdf):

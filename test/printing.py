@@ -1,11 +1,13 @@
 #!/usr/bin/env python3
 """Has Chromium print the plates to PDF at 100%, and measures what comes out."""
 import signal
+from concurrent.futures import ThreadPoolExecutor
 
 from chromium import new_tab, read_sheets
-from plates import A4, plate, printed, tagged
+from plates import plate, printed, tagged
 
-PLATES = [["2027", "--level", "hard", *A4], ["2027", "--answer"]]
+PLATES = [["2027", "--level", level, *option] for level in ["easy", "medium", "hard"] for option in [[], ["--answer"]]]
+PLATES += [["-7422982538029278823", "--answer"]]
 
 # Whether the reader chose landscape, and the margins in millimetres.
 WAYS = [(True, 0), (True, 10), (False, 10)]
@@ -20,13 +22,14 @@ def paper_for(arguments):
     return (297, 210) if "a4" in arguments else (420, 297)
 
 
-def check(pdf, arguments):
-    """It has to be one sheet of the plate's paper, with the whole plate on it at full size."""
+def check(pdf, arguments, margin=0):
+    """It has to be one sheet of the plate's paper, plus `margin`, with the whole plate on it at full size."""
     sheets = read_sheets(pdf)
     assert len(sheets) == 1, f"it isn't one sheet: {sheets}"
     [sheet] = sheets
-    for box in [sheet.paper, sheet.plate]:
-        assert all(abs(a - b) <= 1 for a, b in zip(size_of(box), paper_for(arguments))), f"the wrong size: {sheet}"
+    for box, extra in [(sheet.plate, 0), (sheet.paper, 2 * margin)]:
+        errors = [abs(found - extra - stated) for found, stated in zip(size_of(box), paper_for(arguments))]
+        assert max(errors) <= 1, f"it's the wrong size: {sheet}"
 
     # Chromium rounds the plate and the page to its pixels, which are a quarter of a millimetre.
     for box in [sheet.paper, sheet.window]:
@@ -36,15 +39,23 @@ def check(pdf, arguments):
 
 
 def save(arguments):
-    with open("plate.svg", "wb") as file:
+    with open(f"plate {' '.join(arguments)}.svg", "wb") as file:
         file.write(printed(*arguments))
     return file.name
 
 
-signal.alarm(600)  # in case Chromium never answers
-with new_tab("--headless", "--user-data-dir=headless") as tab:
-    for arguments in PLATES:
-        tab.open(save(arguments))
-        for way in WAYS:
-            print(*arguments, way)
-            check(tab.print_to_pdf(paper_for(arguments), *way), arguments)
+def check_on(paper):
+    with new_tab("--headless", f"--user-data-dir={paper}") as tab:
+        for arguments in ([*each, "--paper", paper] for each in PLATES):
+            tab.open(save(arguments))
+            for way in WAYS:
+                try:
+                    check(tab.print_to_pdf(paper_for(arguments), *way), arguments)
+                except Exception:
+                    print(f"{' '.join(arguments)} failed, with {way}")
+                    raise
+
+
+if __name__ == "__main__":
+    signal.alarm(900)  # in case Chromium never answers
+    list(ThreadPoolExecutor().map(check_on, ["a3", "a4"]))
