@@ -1,5 +1,12 @@
 # Notes
 
+## Open question
+- **Is a larger page acceptable when I set Custom margins in Chromium's dialog?** Those overrule the
+  file, and a plate that fills its paper can't also fit inside them. So the plate stays whole and at
+  full size on one page, and the PDF's page grows by the margins: with 1 cm, A4 becomes 317 by 230 mm.
+  The other choices are to shrink the plate, or to cut off its frame. The dialog's Default margins,
+  which are 1 cm too, give a page of the plate's own size.
+
 ## Rules that must always hold
 1. At every level and on either paper, plate I alone leads me, without guessing, to exactly one
    letter for each blot and one hiding place, and plate II shows those.
@@ -21,6 +28,9 @@
     neighbors no way to meet, go against a sighting, or put a place over its census figure.
 11. On A4, a plate is one sheet, with nothing stretched, cut off or left out. All but the background
     stays at least 4 mm from the edges.
+12. Printed from Chromium on its own paper at 100%, a plate is one whole landscape sheet, at its full
+    size to within 1 mm, so the sock is life size. That's so whether I choose landscape or portrait,
+    and no margins or 1 cm.
 
 ## Other rules that a user would notice
 - The roost is the one habitat where the sock never changed loads. Each basket and table stands in a

@@ -15,13 +15,24 @@ The seed is any whole number from -2^63 to 2^63 - 1. The exit code is 2 for a wr
 and 1 if a plate or the hints can't be saved.
 
 Both plates are landscape, on A3 or with `--paper a4` on one A4 sheet, where all but the background
-stays at least 4 mm from the edges. **Print at full size, and not "fit to page".** Then the sock is
-life size on either paper, and the specks are just as large. The map and the lettering are smaller on
-A4, and plate II is rearranged around the sock. The paper never changes the puzzle or its hints, so
-a plate II on one answers a plate I on the other.
+stays at least 4 mm from the edges. At full size, the sock is life size on either paper, and the
+specks are just as large. The map and the lettering are smaller on A4, and plate II is rearranged
+around the sock. The paper never changes the puzzle or its hints, so a plate II on one answers a
+plate I on the other.
 
 The plates are lettered in Times. A viewer that lacks it narrows its own face to the same widths, so
 long as it obeys SVG's `textLength`, as browsers do.
+
+## Printing
+Open a plate in Chromium and print it. The file asks for one landscape sheet of its own size, with no
+margins. You still have to choose:
+- **The plate's own paper,** if it's going to a printer.
+- **A scale of 100%, and not "fit to page".** That goes for printing a saved PDF too.
+- **Default margins, or None.** Custom margins overrule the file. A PDF then still has the whole plate
+  at full size on one page, but that page is larger by the margins, so a printer may shrink it.
+
+The 10 cm ruler on plate II shows whether it came out right. Only Chromium's PDFs have been tested,
+and no other browser or real printer.
 
 ## How to play
 1. Order the specimens from shocking rose to faintest blush, by color or by their specks.
@@ -100,6 +111,11 @@ slowest of 400,000 seeds took 0.1 s to blot.
   millimetres. It checks that they have the same words, map and specimens as on A3, and as many
   shapes. test/render_a4.py checks the lettering for eleven seeds, and looks at six plates in gray
   at 300 pixels to the inch, where the outer 4 mm have to be bare.
+- **That a plate prints whole, at full size.** test/printing.py has Chromium print both plates to PDF
+  at 100%, on both papers and at every level: landscape with no margins, and landscape and portrait
+  with 1 cm. Each has to be one landscape sheet of its paper, with the plate at its size to within
+  1 mm, and nothing cut off. test/print_dialog.py prints plate II on both papers from the browser's
+  own dialog, with margins of Default, None and a Custom 1 cm.
 - **That the shades are needed:** without them, the notes fit at least three hiding places. This is
   checked on every call too.
 - That specimen numbers don't follow the shades, and that each basket or table is the answer about
@@ -112,8 +128,9 @@ slowest of 400,000 seeds took 0.1 s to blot.
   redrawn by accident.
 
 `stet prove --thorough` checks the proofs, and `stet test --thorough --scripts` runs the tests. The
-scripts need python3. test/render.py and test/render_a4.py are skipped unless they find Chromium,
-DejaVu Serif, and either Times New Roman or Liberation Serif.
+scripts need python3. Those that use Chromium are skipped without it, and test/print_dialog.py needs
+its build for Linux. test/render.py and test/render_a4.py are also skipped unless they find DejaVu
+Serif, and either Times New Roman or Liberation Serif.
 
 ## Where things are
 In src/, clues.stet and shades.stet have the rules. survey.stet turns a seed into a migration

@@ -205,7 +205,8 @@ def check_answer(answer, easy_answer, puzzle, filling):
     [restored] = classed(answer, "restored")
     assert sorted(words(restored)[1:]) == sorted(f"No. {n} {verb} {filling[n, verb]}" for n, verb in blots_of(puzzle))
     solve.check_whole_sock(answer)
-    assert [marks(part) for part in answer[5:] if part is not restored] == list(map(marks, easy_answer[5:]))
+    below = list(answer).index(answer.find("{*}text")) + 1
+    assert [marks(part) for part in answer[below:] if part is not restored] == list(map(marks, easy_answer[below:]))
 
 
 def timed(*arguments):

@@ -20,14 +20,14 @@ check() {
   fi
 }
 
-check "1097599232 19183727"
-check "4283223955 24433985" --answer
-check "3168653544 20084593" --level medium
-check "664664480 20509066" --level hard
-check "1117090270 24737337" --level hard --answer
+check "1682659235 19192193"
+check "1106833216 24442451" --answer
+check "1956936525 20093059" --level medium
+check "3372480890 20517532" --level hard
+check "1921090744 24745803" --level hard --answer
 
-check "3634519864 19192193" --paper a4
-check "649812715 24454227" --paper a4 --answer
-check "1766233599 20093059" --paper a4 --level medium
-check "2115907193 20517532" --paper a4 --level hard
-check "3408886260 24757769" --paper a4 --level hard --answer
+check "965050078 19200659" --paper a4
+check "597474983 24462693" --paper a4 --answer
+check "2945801470 20101525" --paper a4 --level medium
+check "2616644360 20525998" --paper a4 --level hard
+check "4133239523 24766235" --paper a4 --level hard --answer
