@@ -8,7 +8,7 @@ import blots
 import solve
 from plates import A4, box_of, classed, gap_between, lettering_box, plate, points, tagged, units_per_mm, words
 
-SEEDS = [*range(24), 48, 2027, 4954, -2**63, 2**63 - 1]
+SEEDS = [*range(24), 48, 2027, 4954, *solve.GRAZED, -2**63, 2**63 - 1]
 HARDER = [0, 7, 48, 2027, -2**63]
 
 

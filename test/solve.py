@@ -13,7 +13,8 @@ from plates import (MM, box_of, classed, contrast, corners, find_map, gap_betwee
 CROWDED = [1505, 2846, 4954, 12663, 14523, 15725, 20675, 30756]  # maps with little room for the route
 FULL = [223, 1532, 1572, 2023, 3918, 4853]  # maps with few clear spots for one of its numbers, or none
 TIGHT = [918, 3174]  # maps where an arrow has to bow out to carry its number
-SEEDS = [*range(150), *CROWDED, *FULL, *TIGHT, 2027, -1, -2**63, 2**63 - 1]
+GRAZED = [-7422982538029278823, 7692, 8304, 28395]  # maps where a head would come too near another's tag
+SEEDS = [*range(150), *CROWDED, *FULL, *TIGHT, *GRAZED, 2027, -1, -2**63, 2**63 - 1]
 
 # What this script goes by. Under each heading, plate I has to tell a reader the same.
 RULES = {
