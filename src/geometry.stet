@@ -59,6 +59,15 @@ pub fn Area.gap(self, other: Area) -> F64 {
   )
 }
 
+// Whether all of the straight line between two points is at least `blank` away. It may say no of a
+// line that's clear by less than a hundredth of a unit.
+pub fn Area.is_clear_of(self, from: Point, to: Point, blank: F64) -> Bool {
+  middle = from.toward(to, 0.5)
+  (spare, reach) = (@distance(middle) - blank, middle.distance(to))
+  if spare >= reach { return true }
+  spare >= 0.01 and @is_clear_of(from, middle, blank) and @is_clear_of(middle, to, blank)
+}
+
 // A point is inside a polygon if a ray from it crosses an odd number of sides.
 pub fn Point.is_inside(self, polygon: [Point]) -> Bool {
   var is_odd = false
@@ -101,4 +110,16 @@ test "the gap between two areas is from edge to edge" {
   area = Area { center: point(0.0, 0.0), width: 4.0, height: 2.0 }
   expect area.gap(Area { ..area, center: point(7.0, -6.0) }) == 5.0
   expect area.gap(Area { ..area, center: point(3.0, 1.0) }) == 0.0
+}
+
+test "a line can be too near an area, though both its ends are far enough" {
+  area = Area { center: point(0.0, 0.0), width: 4.0, height: 2.0 }
+  (from, to, nearest) = each(
+    (point(-9.0, 4.0), point(30.0, 4.0), 3.0),  // along a side
+    (point(1.0, 8.0), point(13.0, -1.0), 5.0),  // past a corner
+    (point(5.0, 5.0), point(5.0, 5.0), 5.0),
+  )
+  expect area.is_clear_of(from, to, nearest - 0.02)
+  expect not area.is_clear_of(from, to, nearest + 0.001)
+  expect not area.is_clear_of(point(0.0, -9.0), point(0.0, 30.0), 1.0)
 }

@@ -20,6 +20,10 @@ const head_length = 13.0
 // The blank that's left around anything that has to be read.
 const gap = 2.0
 
+// From a number's tag to the middle of any other arrow's line, and to its head. That's a millimetre
+// of A3, and enough for rounding both to a tenth of a unit.
+const tag_to_other_arrow = 4.2
+
 // From a number's tag to the points of another leg, allowing for the ink between two of them.
 const tag_to_other_leg = gap + head_reach + 2.5
 
@@ -34,6 +38,45 @@ const max_detours = 12
 // An arrow, and the tag on it for its load's number. The sock makes the last leg on its own, so
 // that one has no number.
 data Leg { line: List<Point>, tag: Area? = none }
+
+// The line breaks off short of the other tags, so that a number only ever touches its own arrow.
+fn Leg.pieces(self, legs: [Leg]) -> List<List<Point>> {
+  other_tags = legs.filter_map(other => other.tag).filter(tag => tag != @tag)
+  @line
+    .split_where(step => other_tags.any(tag => tag.distance(step) < tag_to_break))
+    .filter(piece => piece.size > 1)
+    .map(piece => copy piece)
+}
+
+// The tip, and the two barbs.
+fn Leg.head(self) -> List<Point> {
+  (before, tip) = (@line[@line.size - 3], @line[@line.size - 1])
+  neck = tip.toward(before, head_length / tip.distance(before))
+  [tip, neck.aside(tip, head_reach), neck.aside(tip, -head_reach)]
+}
+
+// The tags that another arrow comes too near, as it's drawn.
+fn crowded_tags(legs: [Leg]) -> List<Area> {
+  var crowded = List<Area>()
+  for i, leg in legs {
+    head = leg.head()
+    strokes = leg.pieces(legs) + [head + [head[0]]]
+    for j, other in legs {
+      tag = other.tag else continue
+      if i != j and strokes.any(stroke => is_too_near(stroke, tag)) { crowded.push(tag) }
+    }
+  }
+
+  crowded
+}
+
+fn is_too_near(stroke: [Point], tag: Area) -> Bool {
+  for i in 1..stroke.size {
+    if not tag.is_clear_of(stroke[i - 1], stroke[i], tag_to_other_arrow) { return true }
+  }
+
+  false
+}
 
 // The first washer, each crossing, the last dryer and the roost.
 fn stops(plan: FloorPlan, migration: Migration) -> List<Point> {
@@ -55,7 +98,7 @@ pub fn draw(plan: FloorPlan, migration: Migration, washed: [Specimen]) -> Html {
 
   legs = find_legs(plan, migration)
   for i, leg in legs {
-    under.push(arrow(leg, legs.filter_map(other => other.tag).filter(tag => tag != leg.tag)))
+    under.push(arrow(leg, legs))
     if leg.tag is some(tag) { over.push(badge(tag.center, washed[i])) }
   }
 
@@ -97,6 +140,8 @@ pub fn badge(at: Point, specimen: Specimen) -> Html {
 // and of the other legs. The short legs go first, as they have the fewest places for a number, and
 // the rest keep off those.
 fn find_legs(plan: FloorPlan, migration: Migration) -> List<Leg> {
+  claim crowded_tags(result).is_empty()
+
   points = stops(plan, migration)
   var lettering = map.lettering(plan), obstacles = plan.landmarks()
   obstacles.push(roost_area(plan, migration).grown(4.0))
@@ -178,16 +223,9 @@ fn place_tag(
   (tag, merits.0)
 }
 
-// The arrow breaks off short of `other_tags`, so that a number only ever touches its own arrow.
-fn arrow(leg: Leg, other_tags: [Area]) -> Html {
-  line = leg.line
-  pieces = line
-    .split_where(step => other_tags.any(tag => tag.distance(step) < tag_to_break))
-    .filter(piece => piece.size > 1)
+fn arrow(leg: Leg, legs: [Leg]) -> Html {
+  (pieces, head) = (leg.pieces(legs), ink.polygon(leg.head()))
   is_dotted = leg.tag is none
-  (before, tip) = (line[line.size - 3], line[line.size - 1])
-  neck = tip.toward(before, head_length / tip.distance(before))
-  head = "M{tip}L{neck.aside(tip, head_reach)}L{neck.aside(tip, -head_reach)}Z"
   thickness = if is_dotted { 4.0 } else { 2.4 }
   dashes: Literal = if is_dotted { "0.1 7" } else { "none" }
   """

@@ -43,7 +43,8 @@ fn tags_for(seed: Int) -> List<Area> {
   })
 }
 
-// Whether each number is on its own arrow, with a millimetre of blank between it and any other.
+// Whether each number is on its own arrow, with a millimetre between it and any other's line or
+// head.
 fn has_one_arrow_to_a_number(seed: Int) -> Bool {
   (tags, lines) = (tags_for(seed), inked_for(seed))
   for i, tag in tags {
@@ -62,6 +63,26 @@ test "on these crowded maps, each number is on its own arrow and no other" {
 
 test "even where a map has no clear spot for it, a number is on its own arrow and no other" {
   expect has_one_arrow_to_a_number(each(223, 1532, 1572, 2023, 3918, 4599, 4853))
+}
+
+test "a number keeps a millimetre from the head of another arrow, as well as from its line" {
+  expect has_one_arrow_to_a_number(each(-7_422_982_538_029_278_823, 7692, 8304, 28_395, 40_373))
+}
+
+fn is_crowded_by(line: [(F64, F64)]) -> Bool {
+  tag = tag_at(point(100.0, 100.0))
+  own = Leg { line: [80.0, 100.0, 120.0, 140.0].map(y => point(100.0, y)), tag }
+  crowded_tags([own, Leg { line: line.map(((x, y)) => point(x, y)) }]) == [tag]
+}
+
+test "a tag is crowded by another arrow's tip or barb, or by its line between two points" {
+  // The tag is from 83 to 117 across, and from 91.5 to 108.5 down.
+  (near, far) = each(
+    ([(50.0, 100.0), (60.0, 100.0), (79.1, 100.0)], [(50.0, 100.0), (60.0, 100.0), (78.7, 100.0)]),
+    ([(80.0, 82.1), (90.0, 82.1), (100.0, 82.1)], [(80.0, 81.7), (90.0, 81.7), (100.0, 81.7)]),
+    ([(70.0, 87.6), (130.0, 87.6), (190.0, 87.6)], [(70.0, 87.2), (130.0, 87.2), (190.0, 87.2)]),
+  )
+  expect is_crowded_by(near) and not is_crowded_by(far)
 }
 
 test "in seed 2023, two arrows break off to pass a tag" {
@@ -90,12 +111,26 @@ test "the first load's number isn't black on the darkest shade" {
   expect not badge(point(0.0, 0.0), first).text().contains("fill='{ink.black}'")
 }
 
-// The points of each arrow's line, as it's drawn.
+// Points all along each arrow's line and around its head, as they're drawn.
 fn inked_for(seed: Int) -> List<List<Point>> {
   drawn_for(seed).split_text("class='leg' d='").list()[1..].map(rest => {
-    numbers = rest.cut('\'').0.split_in(ascii_set("MLQ ")).filter_map(word => word.to_float())
-    numbers.chunks(2).map(pair => point(pair[0], pair[1]))
+    head = (rest.cut_text("<path d='").1 else panic("the arrow has no head")).cut('\'').0
+    along(rest.cut('\'').0) + along("{head} {head.cut('L').0[1..]}")
   })
+}
+
+// Twenty points to each step of some path data, but none where the pen is lifted.
+fn along(path: Str) -> List<Point> {
+  var spots = List<Point>()
+  for piece in path.split('M') {
+    numbers = piece.split_in(ascii_set("LQZ ")).filter_map(word => word.to_float())
+    steps = numbers.chunks(2).map(pair => point(pair[0], pair[1]))
+    for i in 1..steps.size {
+      for part in 0..=20 { spots.push(steps[i - 1].toward(steps[i], F64(part) / 20.0)) }
+    }
+  }
+
+  spots
 }
 
 test "no arrow crosses out the roost's caption, in seeds 4 and 2027" {
