@@ -31,6 +31,9 @@
 12. Printed from Chromium on its own paper at 100%, a plate is one whole landscape sheet, at its full
     size to within 1 mm, so the sock is life size. That's so whether I choose landscape or portrait,
     and no margins or 1 cm.
+13. On every seed's plate II, a tag is at least 1 mm from any other arrow's line or head on A3, and
+    the same in proportion on A4. That's measured from the tag's edge to the middle of the line, and
+    to the outline of the head.
 
 ## Other rules that a user would notice
 - The roost is the one habitat where the sock never changed loads. Each basket and table stands in a

@@ -50,12 +50,14 @@ the order of the shades, then each blot with why its other letters fail, and the
 None names a hiding place, and they can't be asked for along with `--answer`.
 
 On plate II, each arrow bears the number of its load, on an oblong tag such as "No. 7". A bare number
-in a circle is a machine's. **A number belongs to the one arrow that touches its tag.** Where the map
-has no clear spot for it, any other arrow breaks off short of the tag, and carries on beyond.
+in a circle is a machine's. **A number belongs to the one arrow that touches its tag.** Every other
+arrow keeps at least 1 mm from it on A3, and the same in proportion on A4. Where the map has no clear
+spot for it, any other arrow breaks off short of the tag, and carries on beyond.
 
 ## What's proved
-The proofs are about the puzzle that a seed makes, before it's drawn. Nothing is proved about the
-plates on either paper, where things stand on the map, or the words of the instructions and hints.
+The proofs are about the puzzle that a seed makes, before it's drawn. But for one rule on the tags,
+nothing is proved about the plates on either paper, where things stand on the map, or the words of
+the instructions and hints.
 
 - There's one specimen of each of the eight shades, and it has the load from that shade's wash. No
   two have as many specks, and every load has a washer to itself.
@@ -82,8 +84,13 @@ as they should and leave just one place. Then it tries blots until there are eno
 deduce them all. That it always succeeds, within a second and without a panic, is only tested. The
 slowest of 400,000 seeds took 0.1 s to blot.
 
+The millimetre between a tag and any other arrow is checked on every call too. The program lays out
+the route again until its own measure finds no tag crowded, and it's proved that no route skips that
+check. That the measure is right, that the plate shows that route, and that one of twenty tries
+always succeeds, are only tested.
+
 ## What's only tested
-- **That the plates show the survey faithfully.** For 170 seeds, test/solve.py solves plate I from
+- **That the plates show the survey faithfully.** For 174 seeds, test/solve.py solves plate I from
   its printed specks, notes and borders, by rules that it has to find in the instructions. It checks
   the specks' size and contrast, the order of the scale, and that every machine is on the map. It
   then compares plate II with its own answer: both ends of each arrow and the number on it, the
@@ -97,8 +104,8 @@ slowest of 400,000 seeds took 0.1 s to blot.
   every hint, from plate I and the earlier hints alone.
 - **That a blot betrays nothing.** Plate I is the same, byte for byte, whatever is under its blots.
 - **That plate II's route can be read.** For solve.py's seeds, no arrow, tag or frame touches a word
-  or a number on the map, each tag is on one arrow only, and each number stands out in gray. That
-  goes by the SVG's shapes and colors.
+  or a number on the map, each tag is on one arrow and a millimetre from the others, and each number
+  stands out in gray. That goes by the SVG's shapes and colors.
 - **That the lettering keeps its place.** test/render.py has Chromium set both plates of 31 seeds, and
   of seven at each harder level, in Times and in DejaVu Serif. No label may run into another, or
   leave the frame or its card, column or habitat.
@@ -106,7 +113,7 @@ slowest of 400,000 seeds took 0.1 s to blot.
   pixels that no label is faint, covered or struck through, and counts the specks in each square.
   Each arrow has to show along its length, and so does the whole sock. No other viewer is checked,
   and nor is a real printer.
-- **That A4 has the same puzzle, and all of it.** For 29 seeds, five of them at every level,
+- **That A4 has the same puzzle, and all of it.** For 33 seeds, five of them at every level,
   test/paper.py solves the A4 plates as above, and measures the specks, the ruler and the sock in
   millimetres. It checks that they have the same words, map and specimens as on A3, and as many
   shapes. test/render_a4.py checks the lettering for eleven seeds, and looks at six plates in gray

@@ -75,6 +75,27 @@ test "a number beyond the last hint gives them all" with scenarios {
   })
 }
 
+test "a seed whose route has to be laid out again keeps its hints, and has both answers"
+    with scenarios {
+  with_tool(() => {
+    stdout = """
+      Darkest to palest: 1, 2, 6, 8, 5, 3, 4, 7.
+      No. 1 passed the sock to No. 2 at Basket B.
+      No. 2 passed the sock to No. 6 at Table X.
+      No. 6 passed the sock to No. 8 at Basket E.
+      No. 8 passed the sock to No. 5 at Basket A.
+      No. 5 passed the sock to No. 3 at Basket C.
+      No. 3 passed the sock to No. 4 at Table Z.
+      No. 4 passed the sock to No. 7 at Basket D.
+
+      """
+    expect run_command("-7422982538029278823 --hint 99") == CommandResult { stdout }
+    paper = each("", "--paper a4")
+    expect run_command("-7422982538029278823 --answer {paper} --out answer.svg") == CommandResult {}
+    expect read_file("answer.svg") is some(plate) and plate.count("class='leg'") == 9
+  })
+}
+
 test "a bad number of hints, or hints with the answer, is refused" with scenarios {
   with_tool(() => {
     rest = each("0", "-1", "1.5", "few", "9223372036854775808", "", "2 --answer")

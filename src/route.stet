@@ -35,6 +35,9 @@ const tag_to_other_end = tag_to_break + 2.0 * head_length
 // How many other ways an arrow may try, if it has no room for its tag.
 const max_detours = 12
 
+// How many times the whole route may be laid out, to find one that crowds no tag.
+const max_layouts = 20
+
 // An arrow, and the tag on it for its load's number. The sock makes the last leg on its own, so
 // that one has no number.
 data Leg { line: List<Point>, tag: Area? = none }
@@ -136,31 +139,47 @@ pub fn badge(at: Point, specimen: Specimen) -> Html {
   ink.placed(at, [tag, number])
 }
 
-// Joins each stop to the next by a way that touches no lettering, and hides least of the pictures
-// and of the other legs. The short legs go first, as they have the fewest places for a number, and
-// the rest keep off those.
+// Lays out the route until no arrow crowds another's tag. Each try keeps the tags off the spots
+// where one was crowded before.
 fn find_legs(plan: FloorPlan, migration: Migration) -> List<Leg> {
   claim crowded_tags(result).is_empty()
 
+  var bad_spots = List<Point>()
+  for _ in 0..max_layouts {
+    legs = lay_out_legs(plan, migration, bad_spots)
+    crowded = crowded_tags(legs)
+    if crowded.is_empty() { return legs }
+    bad_spots.append(crowded.map(tag => tag.center))
+  }
+
+  panic("every layout crowds a tag")
+}
+
+// Joins each stop to the next by a way that touches no lettering, and hides least of the pictures
+// and of the other legs. The short legs go first, as they have the fewest places for a number, and
+// the rest keep off those.
+fn lay_out_legs(plan: FloorPlan, migration: Migration, bad_spots: [Point]) -> List<Leg> {
   points = stops(plan, migration)
-  var lettering = map.lettering(plan), obstacles = plan.landmarks()
+  lettering = map.lettering(plan)
+  var obstacles = plan.landmarks()
   obstacles.push(roost_area(plan, migration).grown(4.0))
   var floor = Floor()
   for area in obstacles { floor.discourage(area, 8.0, 20.0) }
   for area in lettering { floor.fence_off(area) }
+  var off_limits = lettering + bad_spots.map(spot => spot.area())
 
   var legs = List.filled(points.size - 1, Leg { line: [] }), lines = List<List<Point>>()
   for i in List.filled_by(legs.size, n => n).sorted_by(n => points[n].distance(points[n + 1])) {
     (from, to) = (points[i], points[i + 1])
     legs[i] = if i < legs.size - 1 {
-      tagged_leg(floor, from, to, lettering, obstacles, lines)
+      tagged_leg(floor, from, to, off_limits, obstacles, lines)
     } else {
       Leg { line: floor.way(from, to) }
     }
 
     if legs[i].tag is some(tag) {
       floor.fence_off(tag)
-      lettering.push(tag)
+      off_limits.push(tag)
       obstacles.push(tag)
     }
 
@@ -178,14 +197,14 @@ fn tagged_leg(
   floor: Floor,
   from: Point,
   to: Point,
-  lettering: [Area],
+  off_limits: [Area],
   obstacles: [Area],
   others: [List<Point>],
 ) -> Leg {
   var trodden = copy floor, detours = 0
   loop {
     line = trodden.way(from, to)
-    (tag, hides_nothing) = place_tag(line, lettering, obstacles, others)
+    (tag, hides_nothing) = place_tag(line, off_limits, obstacles, others)
     if hides_nothing or detours == max_detours { return Leg { line, tag } }
 
     for step in line { trodden.discourage(step.area(), 16.0, 14.0) }
@@ -198,7 +217,7 @@ fn tagged_leg(
 // as far as it can be from everything.
 fn place_tag(
   line: [Point],
-  lettering: [Area],
+  off_limits: [Area],
   obstacles: [Area],
   others: [List<Point>],
 ) -> (Area, Bool) {
@@ -212,7 +231,7 @@ fn place_tag(
     hides_nothing = tag.distance(tip) > head_length
       and not tag.holds(tail)
       and tag.corners().all(corner => 0.0 < corner.x < room_width)
-      and lettering.all(area => area.gap(tag) > gap + 1.0)
+      and off_limits.all(area => area.gap(tag) > gap + 1.0)
       and (is_alone or ends.all(end => tag.distance(end) > tag_to_other_end))
     gaps = obstacles.map(area => area.gap(tag)) + steps.map(step => tag.distance(step))
     room = gaps.min_by(each => each) else panic("the map is empty")
