@@ -34,6 +34,7 @@
 13. On every seed's plate II, a tag is at least 1 mm from any other arrow's line or head on A3, and
     the same in proportion on A4. That's measured from the tag's edge to the middle of the line, and
     to the outline of the head.
+14. Each specimen's square centimetre stands clear of its garment's picture, on either paper.
 
 ## Other rules that a user would notice
 - The roost is the one habitat where the sock never changed loads. Each basket and table stands in a

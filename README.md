@@ -118,6 +118,8 @@ always succeeds, are only tested.
   millimetres. It checks that they have the same words, map and specimens as on A3, and as many
   shapes. test/render_a4.py checks the lettering for eleven seeds, and looks at six plates in gray
   at 300 pixels to the inch, where the outer 4 mm have to be bare.
+- **That a square of cloth stands clear of its garment.** test/squares.py measures the gap to the
+  picture's outline, seams, strings and shadow, for all fourteen kinds of garment on both papers.
 - **That a plate prints whole, at full size.** test/printing.py has Chromium print both plates to PDF
   at 100%, on both papers and at every level: landscape with no margins, and landscape and portrait
   with 1 cm. Each has to be one landscape sheet of its paper, with the plate at its size to within
