@@ -21,7 +21,8 @@
    the same at every level, and a seed and level keep their blots and clues. The paper changes none
    of those. So a new plate II, and later hints, fit a plate I that I've already printed.
 7. The sock on the second plate is life size, on either paper.
-8. I can read every word on both plates, in color or in gray, with or without Times.
+8. I can read every word on both plates, in color or in gray, with or without Times. A viewer that
+   both lacks Times and ignores the widths given for the lettering doesn't have to work.
 9. Every census figure, sighting and hint is true.
 10. I never have to argue that a census figure can't be reached. A letter breaks a rule or a clue
     "at once" only if, with it written in, the known letters themselves break a rule, leave two

@@ -21,7 +21,8 @@ around the sock. The paper never changes the puzzle or its hints, so a plate II 
 plate I on the other.
 
 The plates are lettered in Times. A viewer that lacks it narrows its own face to the same widths, so
-long as it obeys SVG's `textLength`, as browsers do.
+long as it obeys SVG's `textLength`, as browsers do. One that has no Times and ignores those widths
+isn't supported.
 
 ## Printing
 Open a plate in Chromium and print it. The file asks for one landscape sheet of its own size, with no
