@@ -31,7 +31,7 @@
     stays at least 4 mm from the edges.
 12. Printed from Chromium on its own paper at 100%, a plate is one whole landscape sheet, at its full
     size to within 1 mm, so the sock is life size. That's so whether I choose landscape or portrait,
-    and no margins or 1 cm.
+    and no margins or 1 cm. With Custom margins the page is larger, as the open question says.
 13. On every seed's plate II, a tag is at least 1 mm from any other arrow's line or head on A3, and
     the same in proportion on A4. That's measured from the tag's edge to the middle of the line, and
     to the outline of the head.
