@@ -88,7 +88,7 @@ slowest of 400,000 seeds took 0.1 s to blot.
 The millimetre between a tag and any other arrow is checked on every call too. The program lays out
 the route again until its own measure finds no tag crowded, and it's proved that no route skips that
 check. That the measure is right, that the plate shows that route, and that one of twenty tries
-always succeeds, are only tested.
+always succeeds, are only tested. Of 40,000 seeds, 53 needed a second try, and none a third.
 
 ## What's only tested
 - **That the plates show the survey faithfully.** For 174 seeds, test/solve.py solves plate I from
