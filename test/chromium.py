@@ -2,7 +2,6 @@
 import base64
 import contextlib
 import json
-import os
 import re
 import subprocess
 import tempfile
@@ -38,22 +37,19 @@ class Tab:
         self.process, self.messages, self.session = process, read_messages(process.stdout), {}
         target = self.call("Target.createTarget", url="about:blank")
         self.session = self.call("Target.attachToTarget", **target, flatten=True)
-        self.call("Page.enable")
 
     def send(self, method, **params):
         self.process.stdin.write(json.dumps({"id": 1, "method": method, "params": params, **self.session}).encode() + b"\0")
         self.process.stdin.flush()
 
-    def wait_for(self, key, value):
-        return next(message for message in self.messages if message.get(key) == value)
-
     def call(self, method, **params):
         self.send(method, **params)
-        return self.wait_for("id", 1)["result"]
+        return next(message["result"] for message in self.messages if "id" in message)
 
     def open(self, file):
-        self.send("Page.navigate", url="file://" + os.path.abspath(file))
-        self.wait_for("method", "Page.loadEventFired")
+        self.call("Page.navigate", url=Path(file).resolve().as_uri())
+        is_loaded = "document.readyState == 'complete' || new Promise(done => addEventListener('load', done))"
+        self.call("Runtime.evaluate", expression=is_loaded, awaitPromise=True)
 
     def print_to_pdf(self, paper, is_landscape, margin):
         """Prints at 100%. The paper's two sides and the margin are in millimetres."""
