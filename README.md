@@ -12,7 +12,8 @@ all, and you can track it down with a pencil. A second plate reveals its route, 
     tmp/main 7 --level hard --hint 3            # the first three hints for that plate
 
 The seed is any whole number from -2^63 to 2^63 - 1. The exit code is 2 for a wrong command line,
-and 1 if a plate or the hints can't be saved.
+and 1 if a plate or the hints can't be saved. `--out` replaces a file that's already there, and
+doesn't make a missing folder. Each plate is one SVG file, whose words are text.
 
 Both plates are landscape, on A3 or with `--paper a4` on one A4 sheet, where all but the background
 stays at least 4 mm from the edges. At full size, the sock is life size on either paper, and the
