@@ -32,7 +32,7 @@ test "--out saves what would have been printed" with scenarios {
 
 test "a seed that's missing, or isn't a whole number, is refused" with scenarios {
   with_tool(() => {
-    refused = run_command(each("", "sock", "1.5", "9223372036854775808"))
+    refused = run_command(each("", "--answer", "sock", "1.5", "9223372036854775808"))
     expect refused.exit_code == 2 and refused.stdout == "" and refused.stderr.contains("SEED")
   })
 }
@@ -41,6 +41,7 @@ test "a plate that can't be saved is reported" with scenarios {
   with_tool(() => {
     refused = run_command("7 --out nowhere/plate.svg")
     expect refused.exit_code == 1 and refused.stderr.contains("no such file or folder")
+    expect refused.stdout == "" and refused.stderr.contains("nowhere")
   })
 }
 
@@ -55,6 +56,26 @@ test "--hint prints the first hints, in place of a plate" with scenarios {
     expect run_command("2027 --hint 3") == CommandResult { stdout }
     expect run_command("2027 --hint 3 --out hints.txt") == CommandResult {}
     expect read_file("hints.txt") == stdout
+  })
+}
+
+test "-o is short for --out" with scenarios {
+  with_tool(() => {
+    expect run_command("7 --hint 1 -o hints.txt") == CommandResult {}
+    expect read_file("hints.txt") == "Darkest to palest: 1, 7, 3, 2, 5, 6, 8, 4.\n"
+  })
+}
+
+test "the seeds at both ends of the range have hints, before or after the option" with scenarios {
+  with_tool(() => {
+    (arguments, stdout) = each(
+      ("--hint 1 -9223372036854775808", "Darkest to palest: 8, 6, 4, 5, 3, 7, 2, 1.\n"),
+      (
+        "9223372036854775807 --hint 2",
+        "Darkest to palest: 3, 4, 8, 7, 5, 6, 1, 2.\nNo. 3 passed the sock to No. 4 at Table X.\n",
+      ),
+    )
+    expect run_command(arguments) == CommandResult { stdout }
   })
 }
 
@@ -139,6 +160,25 @@ test "the hints are for the level that's asked for" with scenarios {
     expect run_command("2027 --level hard --hint 1") == CommandResult { stdout }
     (level, count) = each(("easy", 8), ("medium", 14), ("hard", 20))
     expect run_command("1 --level {level} --hint 99").stdout.count("\n") == count
+  })
+}
+
+test "at medium and hard, the hints go on from the shades to the blots" with scenarios {
+  with_tool(() => {
+    medium = """
+      Darkest to palest: 1, 7, 3, 2, 5, 6, 8, 4.
+      No. 1 left in Basket D: not A, B or C, since No. 1 and No. 7 would have nowhere to meet between their washes; not E, since No. 1 and No. 7 would share Basket E, but not between their washes.
+
+      """
+    expect run_command("7 --level medium --hint 2") == CommandResult { stdout: medium }
+
+    hard = """
+      Darkest to palest: 5, 8, 7, 6, 2, 3, 1, 4.
+      No. 8 used Table X: not Y, since the census gives Table Y 2 loads, and No. 1 and No. 4 already used it; not Z, since No. 5 and No. 8 would share both Table Z and Basket A.
+      No. 7 used Table X: not Y, since the census gives Table Y 2 loads, and No. 1 and No. 4 already used it; not Z, since the census gives Table Z 3 loads, and No. 3, No. 5 and No. 6 already used it.
+
+      """
+    expect run_command("2027 --level hard --hint 3") == CommandResult { stdout: hard }
   })
 }
 
