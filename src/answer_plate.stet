@@ -8,7 +8,7 @@ import ./geometry { Point, point }
 import ./ink { label }
 import ./map
 import ./papers { Paper }
-import ./route
+import ./route_drawing
 import ./sock
 import ./specimens { Specimen }
 import ./survey { Survey }
@@ -133,7 +133,7 @@ pub fn draw(survey: Survey, level: Level, printed: Evidence, paper: Paper) -> Te
       :italic,
       :middle,
     ),
-    ink.placed(layout.map, [map.draw(plan, seed), route.draw(plan, migration, washed)]),
+    ink.placed(layout.map, [map.draw(plan, seed), route_drawing.draw(plan, migration, washed)]),
     ink.placed(layout.itinerary, [itinerary(migration, washed, layout)]),
     portrait(survey.variety, roost.cover, paper),
     restorations(printed.blots(), washed, layout),
@@ -219,7 +219,7 @@ fn itinerary(migration: Migration, washed: [Specimen], layout: Layout) -> Html {
       "Dryer {specimen.load.dryer}",
       next,
     ]
-    parts.push(route.badge(point(20.0, y - 5.5), specimen))
+    parts.push(route_drawing.badge(point(20.0, y - 5.5), specimen))
     for i, cell in cells {
       face: ink.Face = if i == 0 { :italic } else { :roman }
       parts.push(label(grid.cells[i].moved(0.0, y), cell, layout.list_size, face))
