@@ -17,6 +17,9 @@ pub data Leg { line: List<Point>, tag: Area? = none }
 
 pub fn tag_at(center: Point) -> Area { Area { center, width: tag_width, height: tag_height } }
 
+// The tail and the tip.
+pub fn Leg.ends(self) -> [Point; 2] { [@line[0], @line[@line.size - 1]] }
+
 // The line breaks off short of the other tags, so that a number only ever touches its own arrow.
 pub fn Leg.pieces(self, legs: [Leg]) -> List<List<Point>> {
   other_tags = legs.filter_map(other => other.tag).filter(tag => tag != @tag)

@@ -18,8 +18,13 @@ const moves: List<(Int, Int, Int)> = [(1, 0, 10), (1, 1, 14), (2, 1, 22), (1, 2,
 const open_cost = 10
 const fenced_cost = 1_000_000
 
-// How far a way's points keep from what's fenced off.
+// What's added to the pegs around something: `cost` on it, fading to nothing at `reach` from it.
+pub data Toll { cost: F64, reach: F64 }
+
+// How far a way's points keep from what's fenced off. The toll keeps them a little farther if it
+// can, to leave room for rounding the corners.
 const clearance = 10.0
+const near_fence = Toll { cost: 20.0, reach: 2.0 * clearance }
 
 // A way stops this far short of each end, to leave room for the picture there.
 const stand_off = 26.0
@@ -62,17 +67,21 @@ fn pegs_near(area: Area, reach: F64) -> List<(Int, F64)> {
   near
 }
 
-// Makes it dearer to cross an area, by `cost` a peg, which fades to nothing at `reach` from it.
-pub fn Floor.discourage(edit self, area: Area, reach: F64, cost: F64) {
+// Makes it dearer to cross an area, or to pass near it.
+pub fn Floor.discourage(edit self, area: Area, toll: Toll) {
+  Toll { cost, reach } = toll
   for (peg, distance) in pegs_near(area, reach) {
     @costs[peg] += (cost * (1.0 - distance / reach)).to_int() else panic("not a cost")
   }
 }
 
-// Keeps every later way `clearance` from an area, and a little farther if it can, to leave room for
-// rounding its corners.
+pub fn Floor.discourage_around(edit self, spots: [Point], toll: Toll) {
+  for spot in spots { @discourage(spot.area(), toll) }
+}
+
+// Keeps every later way `clearance` from an area.
 pub fn Floor.fence_off(edit self, area: Area) {
-  @discourage(area, 2.0 * clearance, 20.0)
+  @discourage(area, near_fence)
   for (peg, _) in pegs_near(area, clearance) { @costs[peg] = fenced_cost }
   @fences.push(area)
 }

@@ -5,8 +5,14 @@ import ./floor_plan { FloorPlan }
 import ./geometry { Area, Point }
 import ./legs { Leg }
 import ./map
-import ./pathfinder { Floor }
-import ./tagging { place_tag }
+import ./pathfinder { Floor, Toll }
+import ./tagging { Surroundings }
+
+// What a way pays for passing a picture or a caption, a line that's already been tried or drawn,
+// and the tail or the tip of another arrow.
+const near_obstacle = Toll { cost: 20.0, reach: 8.0 }
+const near_line = Toll { cost: 14.0, reach: 16.0 }
+const near_end = Toll { cost: 80.0, reach: 24.0 }
 
 // How many other ways an arrow may try, if it has no room for its tag.
 const max_detours = 12
@@ -50,53 +56,40 @@ pub fn find_legs(plan: FloorPlan, migration: Migration) -> List<Leg> {
 fn lay_out_legs(plan: FloorPlan, migration: Migration, bad_spots: [Point]) -> List<Leg> {
   points = stops(plan, migration)
   lettering = map.lettering(plan)
-  var obstacles = plan.landmarks()
-  obstacles.push(roost_area(plan, migration).grown(4.0))
+  obstacles = plan.landmarks() + [roost_area(plan, migration).grown(4.0)]
   var floor = Floor()
-  for area in obstacles { floor.discourage(area, 8.0, 20.0) }
+  for area in obstacles { floor.discourage(area, near_obstacle) }
   for area in lettering { floor.fence_off(area) }
-  var off_limits = lettering + bad_spots.map(spot => spot.area())
+  var surroundings = Surroundings(lettering + bad_spots.map(spot => spot.area()), obstacles)
 
-  var legs = List.filled(points.size - 1, Leg { line: [] }), lines = List<List<Point>>()
+  var legs = List.filled(points.size - 1, Leg { line: [] })
   for i in List.filled_by(legs.size, n => n).sorted_by(n => points[n].distance(points[n + 1])) {
     (from, to) = (points[i], points[i + 1])
-    legs[i] = if i < legs.size - 1 {
-      tagged_leg(floor, from, to, off_limits, obstacles, lines)
+    leg = if i < legs.size - 1 {
+      tagged_leg(floor, from, to, surroundings)
     } else {
       Leg { line: floor.way(from, to) }
     }
 
-    if legs[i].tag is some(tag) {
-      floor.fence_off(tag)
-      off_limits.push(tag)
-      obstacles.push(tag)
-    }
-
-    line = legs[i].line
-    for step in line { floor.discourage(step.area(), 16.0, 14.0) }
-    for end in [line[0], line[line.size - 1]] { floor.discourage(end.area(), 24.0, 80.0) }
-    lines.push(line)
+    if leg.tag is some(tag) { floor.fence_off(tag) }
+    floor.discourage_around(leg.line, near_line)
+    floor.discourage_around(leg.ends(), near_end)
+    surroundings.add(leg)
+    legs[i] = leg
   }
 
   legs
 }
 
 // A way can be too short or too hemmed in for a tag. The arrow then bows out until there's room.
-fn tagged_leg(
-  floor: Floor,
-  from: Point,
-  to: Point,
-  off_limits: [Area],
-  obstacles: [Area],
-  others: [List<Point>],
-) -> Leg {
+fn tagged_leg(floor: Floor, from: Point, to: Point, surroundings: Surroundings) -> Leg {
   var trodden = copy floor, detours = 0
   loop {
     line = trodden.way(from, to)
-    (tag, hides_nothing) = place_tag(line, off_limits, obstacles, others)
-    if hides_nothing or detours == max_detours { return Leg { line, tag } }
+    spot = surroundings.best_spot_on(line)
+    if spot.merits.hides_nothing or detours == max_detours { return Leg { line, tag: spot.tag } }
 
-    for step in line { trodden.discourage(step.area(), 16.0, 14.0) }
+    trodden.discourage_around(line, near_line)
     detours += 1
   }
 }
