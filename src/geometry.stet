@@ -1,8 +1,6 @@
 // Points and boxes on a plate. On A3 a unit is a quarter of a millimetre. y runs down the page.
 import random { Rng }
 
-pub const units_per_cm = 40
-
 pub data Point { x: F64, y: F64 }
 
 pub fn point(x: F64, y: F64) -> Point { Point { x, y } }

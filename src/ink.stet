@@ -7,7 +7,7 @@ import ./times
 
 pub const black = "#2b2420"
 pub const red = "#b5121b"
-pub const paper = "#faf5e8"
+pub const background = "#faf5e8"
 
 // `spacing` is what's added after each letter, and `spacing_ems` is the same as a number.
 pub table Face | style: Literal | weight: Literal | spacing: Literal | spacing_ems: F64 {
@@ -137,19 +137,21 @@ pub fn placed(at: Point, parts: [Html]) -> Html { "<g transform='translate({at})
 
 // Has a browser print on a sheet of the plate's size, with no margins. Chromium's Custom margins
 // overrule `margin`, and then `width` and `height` keep the plate whole, on a sheet that's larger.
-table page_style(size: Paper) -> Html {
+// The sizes repeat `Paper`'s, because an Html can't interpolate anything into a style. A test below
+// fails if the two ever differ.
+table page_style(paper: Paper) -> Html {
   :a3 => "<style>@page \{ size: 420mm 297mm; margin: 0; width: 420mm; height: 297mm }</style>"
   :a4 => "<style>@page \{ size: 297mm 210mm; margin: 0; width: 297mm; height: 210mm }</style>"
 }
 
 // Returns a whole SVG file, with a ruled border. On A4 that's 4.4 mm from the edges, and a home
 // printer can't reach the last 4.
-pub fn sheet(title: Str, size: Paper, parts: [Html]) -> Text {
+pub fn sheet(title: Str, paper: Paper, parts: [Html]) -> Text {
   file: Html = """
-    <svg xmlns='http://www.w3.org/2000/svg' width='{size.width_mm}mm' height='{size.height_mm}mm' viewBox='0 0 {sheet_width} {sheet_height}' font-family='Times New Roman, Liberation Serif, Times, serif' fill='none' stroke='{black}' stroke-linecap='round' stroke-linejoin='round'>
+    <svg xmlns='http://www.w3.org/2000/svg' width='{paper.width_mm}mm' height='{paper.height_mm}mm' viewBox='0 0 {sheet_width} {sheet_height}' font-family='Times New Roman, Liberation Serif, Times, serif' fill='none' stroke='{black}' stroke-linecap='round' stroke-linejoin='round'>
     <title>{title}</title>
-    {page_style(size)}
-    <rect width='{sheet_width}' height='{sheet_height}' fill='{paper}' stroke='none'/>
+    {page_style(paper)}
+    <rect width='{sheet_width}' height='{sheet_height}' fill='{background}' stroke='none'/>
     <rect x='26' y='26' width='{sheet_width - 52}' height='{sheet_height - 52}' stroke-width='2.4'/>
     <rect x='32' y='32' width='{sheet_width - 64}' height='{sheet_height - 64}' stroke-width='0.6'/>
     {parts}</svg>
@@ -165,8 +167,8 @@ expect curve([point(0.0, 0.0), point(4.0, 0.0), point(4.0, 4.0)]) == "M0 0Q4 0 4
 expect sheet("A3", :a3, []).contains("width='420mm' height='297mm' viewBox='0 0 1680 1188'")
 expect sheet("A4", :a4, []).contains("width='297mm' height='210mm' viewBox='0 0 1680 1188'")
 
-test "a plate asks to be printed on a sheet of its own size" (size: Paper) {
-  (width, height) = ("{size.width_mm}mm", "{size.height_mm}mm")
+test "a plate asks to be printed on a sheet of its own size" (paper: Paper) {
+  (width, height) = ("{paper.width_mm}mm", "{paper.height_mm}mm")
   rule = "size: {width} {height}; margin: 0; width: {width}; height: {height}"
-  expect sheet("", size, []).contains("<style>@page \{ {rule} }</style>")
+  expect sheet("", paper, []).contains("<style>@page \{ {rule} }</style>")
 }

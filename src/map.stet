@@ -69,7 +69,9 @@ fn machines(plan: FloorPlan) -> Html {
   parts.push(placed(plan.banks[0].center.moved(-14.0, -60.0), [furniture.duck()]))
   for i, at in plan.dryers { parts.push(placed(at, [furniture.dryer(i + 1)])) }
   title = uplands_name(plan)
-  parts.push(ink.shape("M{title.at.moved(-74.0, -15.0)}h148l-5 10l5 10h-148l5-10z", ink.paper, 0.7))
+  parts.push(
+    ink.shape("M{title.at.moved(-74.0, -15.0)}h148l-5 10l5 10h-148l5-10z", ink.background, 0.7)
+  )
   parts.push(title.draw())
   Html.join(parts)
 }
@@ -96,7 +98,7 @@ fn furnishings(habitat: Habitat) -> Html {
 fn marginalia(plan: FloorPlan) -> Html {
   y = room_height + 29.0
   Html.join([
-    ink.shape("M0 {y - 6.0}h80v5h-80z", ink.paper, 0.7),
+    ink.shape("M0 {y - 6.0}h80v5h-80z", ink.background, 0.7),
     ink.shape("M0 {y - 6.0}h20v5h-20zm40 0h20v5h-20z", ink.black, 0.0),
     label(point(86.0, y), "4 socks", 13.0, :italic),
     label(

@@ -7,7 +7,7 @@ import ./papers { Paper }
 import ./shades { Shade }
 
 // The specks are laid out in A3's units, and print at the same size on either paper.
-const side = geometry.units_per_cm
+const side = Paper.a3.units_per_cm()
 const speck_radius = 1.05
 
 // Each shade takes its specks from the front of this list, so a paler one only ever loses specks.
@@ -20,7 +20,7 @@ fn scatter_evenly(count: Size) -> List<Point> {
   while points.size < count {
     // The first few keep well clear of the frame, where a reader could miss one of only two.
     margin = max(9.0 - 0.6 * F64(points.size), 2.0)
-    span = F64(side) - 2.0 * margin
+    span = side - 2.0 * margin
     candidates =
       List.filled_by(30, _ => point(margin + span * rng.float(), margin + span * rng.float()))
     best = candidates.max_by(candidate => clearance(candidate, points)) else panic("no candidates")
@@ -36,14 +36,14 @@ fn clearance(from: Point, points: [Point]) -> F64 {
   for other in points {
     across = (from.x - other.x).abs()
     down = (from.y - other.y).abs()
-    nearest = min(nearest, min(across, F64(side) - across).hypot(min(down, F64(side) - down)))
+    nearest = min(nearest, min(across, side - across).hypot(min(down, side - down)))
   }
 
   nearest
 }
 
 fn specks(shade: Shade, paper: Paper) -> Html {
-  scale = paper.units_per_cm() / F64(side)
+  scale = paper.units_per_cm() / side
   radius = (scale * speck_radius).round_to(2)
   var dots = List<Html>()
   for at in scatter[..shade.specks] {
