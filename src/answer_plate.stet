@@ -4,8 +4,9 @@ import ./blotting { Level }
 import ./clues { Migration }
 import ./evidence { Entry, Evidence }
 import ./floor_plan { Cover }
-import ./geometry { Point, point }
+import ./geometry { point }
 import ./ink { label }
+import ./layouts { AnswerLayout }
 import ./map
 import ./papers { Paper }
 import ./route_drawing
@@ -13,110 +14,11 @@ import ./sock
 import ./specimens { Specimen }
 import ./survey { Survey }
 
-// Where each part goes. Lettering is placed by its first baseline, and `heading`, `species` and
-// `finding` by their middles.
-data Layout {
-  heading: [Point; 3],
-  title_size: F64,
-  list_size: F64,
-  map: Point,
-  itinerary: Point,
-  grid: Grid,
-  species: Point,
-  description: Point,
-  description_width: F64,
-  description_size: F64,
-  restorations: Point,
-  sock: Point,
-  ruler: Point,
-  finding: Point,
-}
-
-// The itinerary's measurements. `cells` are measured from the start of a row's first baseline.
-data Grid {
-  width: F64,
-  cells: [Point; 5],
-  headings: F64,
-  rule: F64,
-  first_row: F64,
-  row_height: F64,
-  legend: Point,
-}
-
-const roomy = Layout {
-  heading: [point(490.0, 64.0), point(490.0, 110.0), point(490.0, 139.0)],
-  title_size: 36.0,
-  list_size: 16.0,
-  map: point(70.0, 168.0),
-  itinerary: point(60.0, 815.0),
-  grid: Grid {
-    width: 860.0,
-    cells: [
-      point(46.0, 0.0),
-      point(170.0, 0.0),
-      point(452.0, 0.0),
-      point(556.0, 0.0),
-      point(650.0, 0.0),
-    ],
-    headings: 24.0,
-    rule: 35.0,
-    first_row: 62.0,
-    row_height: 32.0,
-    legend: point(430.0, 318.0),
-  },
-  species: point(1290.0, 92.0),
-  description: point(970.0, 200.0),
-  description_width: 270.0,
-  description_size: 18.0,
-  restorations: point(970.0, 420.0),
-  sock: point(950.0, 160.0),
-  ruler: point(1090.0, 1040.0),
-  finding: point(1290.0, 1108.0),
-}
-
-// The sock is life size on A4 too, so it takes twice as much of the sheet. The map moves up to
-// clear its foot, and the itinerary has two lines to a row to clear its toe.
-const close = Layout {
-  heading: [point(370.0, 712.0), point(370.0, 744.0), point(370.0, 768.0)],
-  title_size: 30.0,
-  list_size: 15.0,
-  map: point(54.0, 54.0),
-  itinerary: point(46.0, 780.0),
-  grid: Grid {
-    width: 530.0,
-    cells: [
-      point(48.0, 0.0),
-      point(48.0, 16.0),
-      point(268.0, 0.0),
-      point(268.0, 16.0),
-      point(350.0, 0.0),
-    ],
-    headings: 18.0,
-    rule: 40.0,
-    first_row: 57.0,
-    row_height: 37.0,
-    legend: point(298.0, 362.0),
-  },
-  species: point(1078.0, 78.0),
-  description: point(920.0, 142.0),
-  description_width: 232.0,
-  description_size: 17.0,
-  restorations: point(920.0, 356.0),
-  sock: point(773.0, -74.0),
-  ruler: point(1066.0, 1110.0),
-  finding: point(1380.0, 1060.0),
-}
-
-table layout_on(paper: Paper) -> Layout {
-  :a3 => roomy
-  :a4 => close
-}
-
 pub fn draw(survey: Survey, level: Level, printed: Evidence, paper: Paper) -> Text {
   Survey { seed, migration, plan, .. } = survey
   washed = specimens.in_wash_order(survey.specimens)
   roost = survey.roost()
-  layout = layout_on(paper)
+  layout = layouts.on(paper).answer
   ink.sheet("Range of the Red Sock, survey {seed}{level.suffix(", ")}, plate II", paper, [
     label(
       layout.heading[0],
@@ -142,7 +44,7 @@ pub fn draw(survey: Survey, level: Level, printed: Evidence, paper: Paper) -> Te
 
 // The sock itself, with its description in the space above its foot and a ruler below.
 fn portrait(variety: sock.Variety, cover: Cover, paper: Paper) -> Html {
-  layout = layout_on(paper)
+  layout = layouts.on(paper).answer
   description = "Adult, somewhat shrunk; {sock.foot_length().to_fixed(0)} mm from heel to toe. "
     + "Known by {variety.mark}. Solitary, though it cannot always have been. Feeds on warm water "
     + "and other people’s afternoons. Voice, none; that of the customers carries well."
@@ -160,7 +62,7 @@ fn portrait(variety: sock.Variety, cover: Cover, paper: Paper) -> Html {
 }
 
 // What was under each blot, in the order of plate I's cards. It goes below the sock's description.
-fn restorations(blots: [Entry], washed: [Specimen], layout: Layout) -> Html {
+fn restorations(blots: [Entry], washed: [Specimen], layout: AnswerLayout) -> Html {
   if blots.is_empty() { return "" }
 
   at = layout.restorations
@@ -196,7 +98,7 @@ fn ruler(paper: Paper) -> Html {
 }
 
 // A table with a row for each wash.
-fn itinerary(migration: Migration, washed: [Specimen], layout: Layout) -> Html {
+fn itinerary(migration: Migration, washed: [Specimen], layout: AnswerLayout) -> Html {
   grid = layout.grid
   var parts =
     List.filled(1, ink.stroke("M0 0h{grid.width}M0 3h{grid.width}M0 {grid.rule}h{grid.width}", 0.5))

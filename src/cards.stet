@@ -6,6 +6,7 @@ import ./evidence { Evidence, Notes, Topic }
 import ./garments
 import ./geometry { Point, jitter, point }
 import ./ink { label }
+import ./layouts
 import ./papers { Paper }
 import ./specimens { Specimen }
 import ./stipple
@@ -26,7 +27,7 @@ pub fn draw(specimen: Specimen, printed: Evidence, paper: Paper) -> Html {
     label(point(28.0, 27.0), specimen.latin_name, 20.0, :italic),
     label(point(28.0, 46.0), specimen.common_name(), 14.5),
     ink.placed(point(4.0, 59.0), [garments.draw(specimen.garment, specimen.shade, paper)]),
-    stipple.quadrat(quadrat_corner(paper), specimen.shade, paper),
+    stipple.quadrat(layouts.on(paper).card_square, specimen.shade, paper),
     label(point(236.0, 83.0), "1 cm² of the cloth,", 13.0, :italic),
     label(point(236.0, 98.0), "with its specks", 13.0, :italic),
     notes(specimen, printed.notes[wash]),
@@ -37,12 +38,6 @@ pub fn draw(specimen: Specimen, printed: Evidence, paper: Paper) -> Html {
     },
   ]
   "<g class='specimen'>\n{parts}</g>\n"
-}
-
-// A centimetre takes more of a card on A4, so there the square reaches farther up and to the left.
-table quadrat_corner(paper: Paper) -> Point {
-  :a3 => point(186.0, 66.0)
-  :a4 => point(173.0, 54.0)
 }
 
 fn footnote(words: Str, face: ink.Face) -> Html {

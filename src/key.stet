@@ -5,6 +5,7 @@ import ./clues { Place }
 import ./evidence { Census, Evidence }
 import ./geometry { point }
 import ./ink { label, stroke }
+import ./layouts { ScaleLayout }
 import ./papers { Paper }
 import ./shades { Shade }
 import ./stipple
@@ -128,13 +129,7 @@ fn figures(census: Census) -> Html {
 
 // Each shade has a box for a specimen's number, with a ring on the way to the next for a crossing.
 fn scale(paper: Paper) -> Html {
-  // The squares take more units on A4, which leaves less for the boxes below them. A3's "No." would
-  // be too small to read there.
-  (square_top, box_top, box_height, prompt_size) = match paper {
-    :a3 => (9.0, 55.0, 38.0, 9.0)
-    :a4 => (6.0, 66.0, 32.0, 12.0)
-  }
-
+  ScaleLayout { square_top, box_top, box_height, prompt_size } = layouts.on(paper).scale
   middle = box_top + box_height / 2.0
   pitch = width / F64(Shade.all.size)
   var parts = List<Html>()

@@ -2,6 +2,7 @@
 import markup
 import ./geometry { Point, bezier, point }
 import ./ink { shape, stroke }
+import ./layouts
 import ./papers { Paper }
 
 pub table Variety | epithet: Str | mark: Str {
@@ -136,11 +137,8 @@ pub fn draw(variety: Variety, paper: Paper) -> Html {
     stroke("M88.5 17c-8 1-10 9-5 12s5-6-1-4s-7 10-3 16", 0.55, scarlet),
   ]
   scale = (paper.units_per_cm() / 10.0).round_to(4)
-  match paper {
-    :a3 => "<g transform='scale({scale})'>\n{parts}</g>\n"
-    // Upright, the sock is taller than the sheet.
-    :a4 => "<g transform='scale({scale}) rotate(12)'>\n{parts}</g>\n"
-  }
+  tilt = layouts.on(paper).sock_tilt.map(degrees => " rotate({degrees})") else ""
+  "<g transform='scale({scale}){tilt}'>\n{parts}</g>\n"
 }
 
 // From the back of the heel to the tip of the toe.
