@@ -2,7 +2,7 @@
 // can't give it away. Points are measured from the room's top left corner.
 import random { Rng }
 import ./clues { Place }
-import ./geometry { Area, Point, jitter, point }
+import ./geometry { Area, Point, Side, jitter, point }
 import ./lattice { Cell, Lattice }
 
 // The hiding places. `finding` is what the naturalist says on discovering the sock there.
@@ -28,8 +28,8 @@ const habitat_names: List<Text> = [
 const bank_names: List<Text> = ["Great Washer Bank", "Lesser Washer Bank"]
 
 // The ground around one basket or table. `place_area` and `cover_area` each hold a picture and its
-// caption. The cover's picture is on the left if `is_cover_left`, and the place's on the other
-// side.
+// caption. The cover's picture is on `cover_side` of its area, and the place's on the opposite
+// side of its own.
 pub data Habitat {
   name: Text,
   cell: Cell,
@@ -39,8 +39,14 @@ pub data Habitat {
   place_area: Area,
   cover: Cover,
   cover_area: Area,
-  is_cover_left: Bool,
+  cover_side: Side,
 }
+
+pub fn Habitat.areas(self) -> [Area; 3] { [@name_area, @place_area, @cover_area] }
+
+pub fn Habitat.cover_at(self) -> Point { @cover_area.center.beside(@cover_side, 48.0) }
+
+pub fn Habitat.place_at(self) -> Point { @place_area.center.beside(@cover_side.opposite(), 34.0) }
 
 // The back wall is the north one, at the top of the map.
 pub type Wall = north | south | east | west
@@ -91,7 +97,7 @@ pub fn FloorPlan.habitat_of(self, place: Place) -> read Habitat {
 
 // Everything on the map that a line shouldn't be drawn across.
 pub fn FloorPlan.landmarks(self) -> List<Area> {
-  @habitats.flat_map(habitat => [habitat.name_area, habitat.place_area, habitat.cover_area])
+  @habitats.flat_map(habitat => habitat.areas())
     + (@washers + @dryers).map(center => Area { center, width: 44.0, height: 58.0 })
     + @banks.map(bank => bank.name_area())
     + [@uplands_name_area()]
@@ -114,19 +120,8 @@ pub fn FloorPlan.uplands_name_area(self) -> Area {
   Area { center: @uplands.center.moved(0.0, down), width: 148.0, height: 20.0 }
 }
 
-// The pictures stand this far from the middle of their areas.
-const picture_offset = 48.0
-
-pub fn Habitat.cover_at(self) -> Point {
-  @cover_area.center.moved(if @is_cover_left { -picture_offset } else { picture_offset }, 0.0)
-}
-
-pub fn Habitat.place_at(self) -> Point {
-  @place_area.center.moved(if @is_cover_left { 34.0 } else { -34.0 }, 0.0)
-}
-
 fn Habitat.place_name_area(self) -> Area {
-  center = @place_at().moved(if @is_cover_left { -69.0 } else { 69.0 }, 2.5)
+  center = @place_at().beside(@cover_side, 69.0).moved(0.0, 2.5)
   Area { center, width: 68.0, height: 13.0 }
 }
 
@@ -265,7 +260,7 @@ fn settle(edit rng: Rng, ground: Lattice, cells: [Cell]) -> List<Habitat> {
         width: 156.0,
         height: 64.0,
       },
-      is_cover_left: rng.chance(0.5),
+      cover_side: if rng.chance(0.5) { :left } else { :right },
     })
   }
 

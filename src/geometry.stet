@@ -20,6 +20,18 @@ pub fn Point.aside(self, other: Point, step: F64) -> Point {
   @moved((@y - other.y) * scale, (other.x - @x) * scale)
 }
 
+pub table Side | sign: F64 {
+  left         | -1.0
+  right        | 1.0
+}
+
+pub table Side.opposite(self) -> Side {
+  :left  => :right
+  :right => :left
+}
+
+pub fn Point.beside(self, side: Side, distance: F64) -> Point { @moved(side.sign * distance, 0.0) }
+
 // The form that SVG's paths and transforms take.
 pub Point is Shown {
   fn text(self) -> Text { "{@x.round_to(1)} {@y.round_to(1)}" }
@@ -94,6 +106,7 @@ pub fn jitter(edit rng: Rng, limit: F64) -> F64 { limit * (2.0 * rng.float() - 1
 
 expect "{point(1.26, -3.0)}" == "1.3 -3"
 expect point(1.0, 1.0).distance(point(4.0, 5.0)) == 5.0
+expect point(5.0, 1.0).beside(Side.right.opposite(), 2.0) == point(3.0, 1.0)
 expect point(0.0, 0.0).aside(point(9.0, 0.0), 2.0) == point(0.0, 2.0)
 
 test "an area holds its center, and not a point beside it" {

@@ -1,7 +1,7 @@
 // The pen, the lettering and the paper that both plates share.
 import markup
 import unicode/wrapping
-import ./geometry { Area, Point, point }
+import ./geometry { Area, Point, Side, point }
 import ./papers { Paper, sheet_height, sheet_width }
 import ./times
 
@@ -22,6 +22,12 @@ fn Face.cased(self, words: Str) -> Text {
 }
 
 pub type Anchor = start | middle | end
+
+// The anchor that has a label run toward this side.
+pub table running_to(side: Side) -> Anchor {
+  :left  => :end
+  :right => :start
+}
 
 // The viewer supplies the font, and may have no Times. So `textLength` has it fit the words to the
 // width that they'd have in Times, and a label takes the same room in any face.

@@ -52,14 +52,9 @@ fn habitat_name(habitat: Habitat) -> Label {
 
 // Each caption is on the inner side of its picture.
 fn cover_caption(habitat: Habitat) -> List<Label> {
-  (right, anchor) = if habitat.is_cover_left {
-    (34.0, ink.Anchor.start)
-  } else {
-    (-34.0, ink.Anchor.end)
-  }
-
-  at = habitat.cover_at().moved(right, 0.0)
-  ink.lines(at, habitat.cover.title, caption_width, caption_size, :italic, anchor)
+  side = habitat.cover_side.opposite()
+  at = habitat.cover_at().beside(side, 34.0)
+  ink.lines(at, habitat.cover.title, caption_width, caption_size, :italic, ink.running_to(side))
 }
 
 fn machines(plan: FloorPlan) -> Html {
@@ -79,18 +74,13 @@ fn machines(plan: FloorPlan) -> Html {
 fn furnishings(habitat: Habitat) -> Html {
   (place_at, cover_at) = (habitat.place_at(), habitat.cover_at())
   picture = if habitat.place.is_basket { furniture.basket() } else { furniture.folding_table() }
-  (right, anchor) = if habitat.is_cover_left {
-    (-35.0, ink.Anchor.end)
-  } else {
-    (35.0, ink.Anchor.start)
-  }
-
+  name_at = place_at.beside(habitat.cover_side, 35.0).moved(0.0, 9.0)
   Html.join([
     habitat_name(habitat).draw(),
     placed(cover_at, [furniture.cover(habitat.cover)]),
     "<g class='cover'>{cover_caption(habitat).map(line => line.draw())}</g>\n",
     placed(place_at, [picture]),
-    label(place_at.moved(right, 9.0), habitat.place.title(), 17.0, :bold, anchor),
+    label(name_at, habitat.place.title(), 17.0, :bold, ink.running_to(habitat.cover_side)),
   ])
 }
 

@@ -85,7 +85,7 @@ test "in seed 2023, two arrows break off to pass a tag" {
 test "no arrow crosses out the roost's caption, in seeds 4 and 2027" {
   seed = each(4, 2027)
   roost = survey.of_seed(seed).roost()
-  center = roost.cover_at().moved(if roost.is_cover_left { 68.0 } else { -68.0 }, 4.0)
+  center = roost.cover_at().moved(if roost.cover_side is :left { 68.0 } else { -68.0 }, 4.0)
   caption = Area { center, width: 68.0, height: 28.0 }
   expect inked_for(seed).all(line => not line.any(step => caption.holds(step)))
 }

@@ -123,8 +123,7 @@ const growths: List<Text> = [
 
 // Scatters signs over the floor, wherever they won't crowd a picture or a caption.
 fn vegetation(edit rng: Rng, plan: FloorPlan, lettering: [Area]) -> Html {
-  taken =
-    plan.habitats.flat_map(habitat => [habitat.name_area, habitat.place_area, habitat.cover_area])
+  taken = plan.habitats.flat_map(habitat => habitat.areas())
   var path = "", planted = List<Point>()
   for _ in 0..1500 {
     spot = point(room_width / 2.0, room_height / 2.0)
