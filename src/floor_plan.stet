@@ -103,14 +103,6 @@ pub fn FloorPlan.landmarks(self) -> List<Area> {
     + [@uplands_name_area()]
 }
 
-// The lettering that a specimen's notes send a reader to: each basket's and table's name, and each
-// machine's number.
-pub fn FloorPlan.names(self) -> List<Area> {
-  numbers = @washers.map(at => at.moved(0.0, 3.0)) + @dryers.map(at => at.moved(0.0, -4.0))
-  @habitats.map(habitat => habitat.place_name_area())
-    + numbers.map(center => Area { center, width: 8.0, height: 13.0 })
-}
-
 pub fn Bank.name_area(self) -> Area {
   Area { center: @center.moved(0.0, 27.0), width: 124.0, height: 16.0 }
 }
@@ -118,11 +110,6 @@ pub fn Bank.name_area(self) -> Area {
 pub fn FloorPlan.uplands_name_area(self) -> Area {
   down = if @uplands.width > @uplands.height { 47.0 } else { -11.0 }
   Area { center: @uplands.center.moved(0.0, down), width: 148.0, height: 20.0 }
-}
-
-fn Habitat.place_name_area(self) -> Area {
-  center = @place_at().beside(@cover_side, 69.0).moved(0.0, 2.5)
-  Area { center, width: 68.0, height: 13.0 }
 }
 
 pub fn lay_out(edit rng: Rng) -> FloorPlan {

@@ -1,8 +1,8 @@
 // Small pictures for the map, each drawn around its own middle and about 60 units across.
 import markup
 import ./floor_plan { Cover }
-import ./geometry { point }
-import ./ink { Label, label, shape, stroke }
+import ./geometry { Point, point }
+import ./ink { Extent, Label, shape, stroke }
 
 const enamel = "#fffdf6"
 const steel = "#c9cfcc"
@@ -20,6 +20,17 @@ fn disc(x: Int, y: Int, radius: Int) -> Text {
 // A shadow of hatching on the floor at this height.
 fn footing(y: Int) -> Html { stroke("M-27 {y}h56M-20 {y + 2}h44M-10 {y + 4}h26", 0.45) }
 
+// The extent is measured by hand, and fits any digit. It steers the arrows, so changing it would
+// redraw plates.
+fn machine_number(at: Point, number: Int) -> Label {
+  extent = Extent { width: 8.0, rise: 11.5, drop: 1.5 }
+  Label { at, words: "{number}", size: 15.0, face: :bold, anchor: :middle, extent }
+}
+
+pub fn washer_number(number: Int) -> Label { machine_number(point(0.0, 8.0), number) }
+
+pub fn dryer_number(number: Int) -> Label { machine_number(point(0.0, 1.0), number) }
+
 // `glass` is the color that shows in the porthole, and `lettering` that of the number on it.
 pub fn washer(number: Int, glass: Str, lettering: Str = ink.black) -> Html {
   Html.join([
@@ -28,7 +39,7 @@ pub fn washer(number: Int, glass: Str, lettering: Str = ink.black) -> Html {
     stroke("M-19-15h38M-15-19.5h10{disc(12, -20, 2)}{disc(5, -20, 2)}M13 21h3", 0.7),
     shape(disc(0, 3, 15), steel),
     shape(disc(0, 3, 11), glass, 0.7),
-    label(point(0.0, 8.0), "{number}", 15.0, :bold, :middle, lettering),
+    washer_number(number).draw(lettering),
   ])
 }
 
@@ -40,7 +51,7 @@ pub fn dryer(number: Int) -> Html {
     shape("M-15-12q0-6 6-6h18q6 0 6 6v17q0 6-6 6h-18q-6 0-6-6z", steel),
     shape(disc(0, -4, 11), enamel, 0.7),
     stroke("M-20 16h40M-14 20h28M-14 23h28M-14 26h28", 0.6),
-    label(point(0.0, 1.0), "{number}", 15.0, :bold, :middle),
+    dryer_number(number).draw(),
   ])
 }
 

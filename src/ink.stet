@@ -66,22 +66,43 @@ pub fn wrap(words: Str, width: F64, size: F64, face: Face) -> List<Text> {
   wrapping.at_spaces(words, width, word => text_width(word, size, face))
 }
 
+// The room that a label takes: its width, and its reach above and below the baseline.
+pub data Extent { width: F64, rise: F64, drop: F64 }
+
 // A label that other marks have to keep off, so it can say where it is as well as draw itself.
-pub data Label { at: Point, words: Text, size: F64, face: Face, anchor: Anchor }
+// Without an `extent` of its own, it takes the room that its words need.
+pub data Label {
+  at: Point,
+  words: Text,
+  size: F64,
+  face: Face,
+  anchor: Anchor,
+  extent: Extent? = none,
+}
 
-pub fn Label.draw(self) -> Html { label(@at, @words, @size, @face, @anchor) }
+pub fn Label.draw(self, color: Str = black) -> Html {
+  label(@at, @words, @size, @face, @anchor, color)
+}
 
-// The letters of DejaVu Serif, which is taller than Times, rise 0.76 em and drop 0.23.
+// Where a picture's own label is, once the picture is placed at `origin`.
+pub fn Label.placed(self, origin: Point) -> Label {
+  Label { ..self, at: origin.moved(@at.x, @at.y) }
+}
+
 pub fn Label.area(self) -> Area {
-  width = text_width(@words, @size, @face)
+  Extent { width, rise, drop } = (@extent else @extent_of_words())
   right = match @anchor {
     :start => width / 2.0
     :middle => 0.0
     :end => -width / 2.0
   }
 
-  (rise, drop) = (0.76 * @size, 0.23 * @size)
   Area { center: @at.moved(right, (drop - rise) / 2.0), width, height: rise + drop }
+}
+
+// The letters of DejaVu Serif, which is taller than Times, rise 0.76 em and drop 0.23.
+fn Label.extent_of_words(self) -> Extent {
+  Extent { width: text_width(@words, @size, @face), rise: 0.76 * @size, drop: 0.23 * @size }
 }
 
 // `at` is on the first line's baseline.

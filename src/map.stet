@@ -4,7 +4,7 @@ import random
 import ./floor_plan { Bank, FloorPlan, Habitat }
 import ./furniture
 import ./geometry { Area, point }
-import ./ink { Label, label, placed }
+import ./ink { Extent, Label, label, placed }
 import ./lattice { room_height, room_width }
 import ./terrain
 
@@ -20,19 +20,20 @@ pub fn draw(plan: FloorPlan, seed: Int) -> Html {
   ])
 }
 
-// Where every word and number on the floor is.
+// Where every word and number on the floor is. The pathfinder's costs depend on this order.
 pub fn lettering(plan: FloorPlan) -> List<Area> {
   var labels = plan.banks.map(bank => bank_name(bank))
   labels.push(uplands_name(plan))
   for habitat in plan.habitats {
     labels.push(habitat_name(habitat))
     labels.append(cover_caption(habitat))
-    if furniture.sign(habitat.cover) is some(sign) {
-      labels.push(Label { ..sign, at: habitat.cover_at().moved(sign.at.x, sign.at.y) })
-    }
+    if furniture.sign(habitat.cover) is some(sign) { labels.push(sign.placed(habitat.cover_at())) }
   }
 
-  labels.map(each => each.area()) + plan.names()
+  for habitat in plan.habitats { labels.push(place_name(habitat)) }
+  for i, at in plan.washers { labels.push(furniture.washer_number(i + 1).placed(at)) }
+  for i, at in plan.dryers { labels.push(furniture.dryer_number(i + 1).placed(at)) }
+  labels.map(each => each.area())
 }
 
 fn bank_name(bank: Bank) -> Label {
@@ -57,6 +58,20 @@ fn cover_caption(habitat: Habitat) -> List<Label> {
   ink.lines(at, habitat.cover.title, caption_width, caption_size, :italic, ink.running_to(side))
 }
 
+// The extent is measured by hand, and fits the longest name. It steers the arrows, so changing it
+// would redraw plates.
+fn place_name(habitat: Habitat) -> Label {
+  side = habitat.cover_side
+  Label {
+    at: habitat.place_at().beside(side, 35.0).moved(0.0, 9.0),
+    words: habitat.place.title(),
+    size: 17.0,
+    face: :bold,
+    anchor: ink.running_to(side),
+    extent: Extent { width: 68.0, rise: 13.0, drop: 0.0 },
+  }
+}
+
 fn machines(plan: FloorPlan) -> Html {
   var parts = List<Html>()
   for i, at in plan.washers { parts.push(placed(at, [furniture.washer(i + 1, "#e3eff0")])) }
@@ -74,13 +89,12 @@ fn machines(plan: FloorPlan) -> Html {
 fn furnishings(habitat: Habitat) -> Html {
   (place_at, cover_at) = (habitat.place_at(), habitat.cover_at())
   picture = if habitat.place.is_basket { furniture.basket() } else { furniture.folding_table() }
-  name_at = place_at.beside(habitat.cover_side, 35.0).moved(0.0, 9.0)
   Html.join([
     habitat_name(habitat).draw(),
     placed(cover_at, [furniture.cover(habitat.cover)]),
     "<g class='cover'>{cover_caption(habitat).map(line => line.draw())}</g>\n",
     placed(place_at, [picture]),
-    label(name_at, habitat.place.title(), 17.0, :bold, ink.running_to(habitat.cover_side)),
+    place_name(habitat).draw(),
   ])
 }
 
@@ -122,6 +136,20 @@ test "the map numbers eight washers and six dryers, each in its own place" (seed
       (_, some(rest)) = drawn.cut_text("translate({at})") else panic("nothing stands there")
       expect rest.cut_text("</g>").0.contains(">{i + 1}</text>")
     }
+  }
+}
+
+test "the names of baskets and tables, and the machines' numbers, keep their boxes" (seed: Int) {
+  var rng = random.new(seed)
+  plan = floor_plan.lay_out(edit rng)
+  areas = lettering(plan)
+  for habitat in plan.habitats {
+    center = habitat.place_at().moved(if habitat.cover_side is :left { -69.0 } else { 69.0 }, 2.5)
+    expect areas.has(Area { center, width: 68.0, height: 13.0 })
+  }
+
+  for (row, down) in [(plan.washers, 3.0), (plan.dryers, -4.0)] {
+    expect row.all(at => areas.has(Area { center: at.moved(0.0, down), width: 8.0, height: 13.0 }))
   }
 }
 

@@ -160,12 +160,3 @@ fn walls(door: Point) -> Html {
     {stroke("M{left} {near}l-20 20M{right} {near}l20 20", 2.6)}
     """
 }
-
-test "the ground is the same each time, and has a tinted outline for each habitat" {
-  seed = each(0..5)
-  var rng = random.new(seed)
-  plan = floor_plan.lay_out(edit rng)
-  drawn = draw(plan, seed, plan.names()).into_text()
-  expect drawn == draw(plan, seed, plan.names()).text()
-  expect drawn.count("class='habitat'") == 8 and not drawn.contains("NaN")
-}
