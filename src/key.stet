@@ -22,7 +22,7 @@ data Layout {
   last_line: F64,
 }
 
-const roomy = Layout {
+const easy_layout = Layout {
   column_width: 270.0,
   text_size: 15.0,
   heading: 27.0,
@@ -31,7 +31,8 @@ const roomy = Layout {
   last_line: 312.0,
 }
 
-const close = Layout {
+// Blotted notes need a fourth column of instructions, and a line for the census.
+const blotted_layout = Layout {
   column_width: 204.0,
   text_size: 13.5,
   heading: 21.0,
@@ -40,79 +41,88 @@ const close = Layout {
   last_line: 328.0,
 }
 
-const steps: List<(Text, Text)> = [
-  (
-    "Order the specimens",
-    "All eight were white, and each is from a different load. One red sock has been through them "
-      + "all, bleeding a little less with every wash. Match each to the scale below, by its pink "
-      + "or by its specks, and write its number in the box.",
-  ),
-  (
-    "Trace the migration",
-    "Each load shared just one basket or table with the next one paler, and there the sock crossed "
-      + "over. (It never crosses inside a machine.) Write the seven letters in the rings, and "
-      + "join those places on the map with a pencil.",
-  ),
-  (
-    "Name the roost",
-    "The sock is shy, and will not settle in a habitat where it has changed loads, though it may "
-      + "pass through any. That leaves one of the eight undisturbed. It is in the hiding place "
-      + "there now. Approach quietly, in slippers.",
-  ),
-]
+// One column of the instructions.
+data Step { title: Text, words: Text }
 
-// The same steps with every rule that a reader needs for the blots, and one more step for those.
-fn blotted_steps(has_sightings: Bool) -> List<(Text, Text)> {
+const order_step = Step {
+  title: "Order the specimens",
+  words: "All eight were white, and each is from a different load. One red sock has been through "
+    + "them all, bleeding a little less with every wash. Match each to the scale below, by its "
+    + "pink or by its specks, and write its number in the box.",
+}
+
+const easy_trace_step = Step {
+  title: "Trace the migration",
+  words: "Each load shared just one basket or table with the next one paler, and there the sock "
+    + "crossed over. (It never crosses inside a machine.) Write the seven letters in the rings, "
+    + "and join those places on the map with a pencil.",
+}
+
+// This has more of the rules, since a reader needs them all for the blots.
+const blotted_trace_step = Step {
+  ..easy_trace_step,
+  words: "Each load shared just one basket or table with the next one paler, and there the sock "
+    + "crossed over. Loads meet after the earlier one’s wash and before the later one’s, never "
+    + "inside a machine. The sock never changes loads twice at one place. Write the letters "
+    + "in the rings.",
+}
+
+fn restore_step(has_sightings: Bool) -> Step {
   sightings = if has_sightings { " Each sighting is true." } else { "" }
-  [
-    steps[0],
-    (
-      "Trace the migration",
-      "Each load shared just one basket or table with the next one paler, and there the sock "
-        + "crossed over. Loads meet after the earlier one’s wash and before the later one’s, never "
-        + "inside a machine. The sock never changes loads twice at one place. Write the letters "
-        + "in the rings.",
-    ),
-    (
-      "Restore the blots",
-      "Each blot hides one letter. A load is sorted and folded at one table. No load leaves in the "
-        + "basket it came in. The census says how many of the eight loads used each place, blotted "
-        + "or not.{sightings} Never guess: at some blot, every letter but one breaks a rule or "
-        + "a clue.",
-    ),
-    steps[2],
-  ]
+  Step {
+    title: "Restore the blots",
+    words: "Each blot hides one letter. A load is sorted and folded at one table. No load leaves "
+      + "in the basket it came in. The census says how many of the eight loads used each place, "
+      + "blotted or not.{sightings} Never guess: at some blot, every letter but one breaks a rule "
+      + "or a clue.",
+  }
+}
+
+const roost_step = Step {
+  title: "Name the roost",
+  words: "The sock is shy, and will not settle in a habitat where it has changed loads, though it "
+    + "may pass through any. That leaves one of the eight undisturbed. It is in the hiding place "
+    + "there now. Approach quietly, in slippers.",
+}
+
+const easy_steps: List<Step> = [order_step, easy_trace_step, roost_step]
+
+fn blotted_steps(has_sightings: Bool) -> List<Step> {
+  [order_step, blotted_trace_step, restore_step(has_sightings), roost_step]
 }
 
 // The origin is the top left corner.
 pub fn draw(printed: Evidence, paper: Paper) -> Html {
+  census = printed.census
+    else return Html.join([instructions(easy_steps, easy_layout), worksheet(easy_layout, paper)])
+
+  Html.join([
+    instructions(blotted_steps(not printed.sightings.is_empty()), blotted_layout),
+    ink.placed(point(0.0, 184.0), [figures(census)]),
+    worksheet(blotted_layout, paper),
+  ])
+}
+
+// A column for each step, under a double rule.
+fn instructions(steps: [Step], layout: Layout) -> Html {
+  Layout { column_width, text_size, .. } = layout
   var parts = List.filled(1, stroke("M0 0h{width}M0 3h{width}", 0.5))
-  layout = if printed.census is none { roomy } else { close }
-  if printed.census is some(census) {
-    parts.append(instructions(blotted_steps(not printed.sightings.is_empty()), layout))
-    parts.push(ink.placed(point(0.0, 184.0), [figures(census)]))
-  } else {
-    parts.append(instructions(steps, layout))
+  for i, step in steps {
+    x = F64(i) * (width - column_width) / F64(steps.size - 1)
+    parts.push(label(point(x, layout.heading), step.title, text_size - 1.0, :capitals))
+    parts.push(ink.paragraph(point(x, layout.first_line), step.words, column_width, text_size))
   }
 
-  parts.push(ink.placed(point(0.0, layout.shade_names), [scale(paper)]))
-  parts.push(label(point(150.0, layout.last_line), "The sock now roosts", 18.0, :italic))
-  parts.push(
-    "<path d='M306 {layout.last_line + 1.0}h400' stroke-dasharray='0.1 5' stroke-width='1.2'/>\n"
-  )
   Html.join(parts)
 }
 
-fn instructions(columns: [(Text, Text)], layout: Layout) -> List<Html> {
-  Layout { column_width, text_size, .. } = layout
-  var parts = List<Html>()
-  for i, (title, instruction) in columns {
-    x = F64(i) * (width - column_width) / F64(columns.size - 1)
-    parts.push(label(point(x, layout.heading), title, text_size - 1.0, :capitals))
-    parts.push(ink.paragraph(point(x, layout.first_line), instruction, column_width, text_size))
-  }
-
-  parts
+// What the reader fills in: the scale, and a line for the answer.
+fn worksheet(layout: Layout, paper: Paper) -> Html {
+  Html.join([
+    ink.placed(point(0.0, layout.shade_names), [scale(paper)]),
+    label(point(150.0, layout.last_line), "The sock now roosts", 18.0, :italic),
+    "<path d='M306 {layout.last_line + 1.0}h400' stroke-dasharray='0.1 5' stroke-width='1.2'/>\n",
+  ])
 }
 
 // One line between two rules, with its baseline at the origin.
@@ -152,14 +162,15 @@ fn scale(paper: Paper) -> Html {
 }
 
 test "the instructions fit above the scale" {
-  for (_, instruction) in steps {
-    expect ink.wrap(instruction, roomy.column_width, roomy.text_size, :roman).size <= 6
+  for step in easy_steps {
+    expect ink.wrap(step.words, easy_layout.column_width, easy_layout.text_size, :roman).size <= 6
   }
 }
 
 test "the instructions for blotted notes fit above the census" {
-  for (_, instruction) in blotted_steps(each(false, true)) {
-    expect ink.wrap(instruction, close.column_width, close.text_size, :roman).size <= 8
+  for step in blotted_steps(each(false, true)) {
+    expect ink.wrap(step.words, blotted_layout.column_width, blotted_layout.text_size, :roman).size
+      <= 8
   }
 }
 
