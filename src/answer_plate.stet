@@ -13,20 +13,16 @@ import ./route_drawing
 import ./sock
 import ./specimens { Specimen }
 import ./survey { Survey }
+import ./titles { Title }
 
 pub fn draw(survey: Survey, level: Level, printed: Evidence, paper: Paper) -> Text {
   Survey { seed, migration, plan, .. } = survey
   washed = specimens.in_wash_order(survey.specimens)
   roost = survey.roost()
   layout = layouts.on(paper).answer
-  ink.sheet("Range of the Red Sock, survey {seed}{level.suffix(", ")}, plate II", paper, [
-    label(
-      layout.heading[0],
-      "Plate II · Survey No. {seed}{level.suffix(" · ")}",
-      13.0,
-      :capitals,
-      :middle,
-    ),
+  title = Title { numeral: "II", seed, level }
+  ink.sheet(title.of_file(), paper, [
+    title.survey_line(layout.heading[0]),
     label(layout.heading[1], roost.cover.title, layout.title_size, :capitals, :middle),
     label(
       layout.heading[2],

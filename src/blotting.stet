@@ -17,11 +17,6 @@ pub table Level | blots: Size | sightings: Size | min_habitats: Size {
   hard          | 12          | 3               | 6
 }
 
-// What a plate adds to its title. An easy one doesn't name its level.
-pub fn Level.suffix(self, separator: Str) -> Text {
-  if self is :easy { "" } else { "{separator}{@name}" }
-}
-
 // Returns what plate I shows at this level.
 pub fn blot(survey: Survey, level: Level) -> Evidence {
   // Every letter, census figure and sighting is true.

@@ -11,28 +11,25 @@ import ./map
 import ./papers { Paper }
 import ./specimens { Specimen }
 import ./survey { Survey }
+import ./titles { Title }
 
 const middle = 840.0
 
 pub fn draw(survey: Survey, level: Level, printed: Evidence, paper: Paper) -> Text {
+  title = Title { numeral: "I", seed: survey.seed, level }
+
   // The migration is the answer, so nothing on this plate is drawn from it.
-  ink.sheet("Range of the Red Sock, survey {survey.seed}{level.suffix(", ")}, plate I", paper, [
-    heading(survey.seed, level, survey.launderette),
+  ink.sheet(title.of_file(), paper, [
+    heading(title, survey.launderette),
     specimen_columns(survey.specimens, printed, paper),
     ink.placed(point(420.0, 168.0), [map.draw(survey.plan, survey.seed)]),
     ink.placed(point(410.0, 815.0), [key.draw(printed, paper)]),
   ])
 }
 
-fn heading(seed: Int, level: Level, launderette: Str) -> Html {
+fn heading(title: Title, launderette: Str) -> Html {
   Html.join([
-    label(
-      point(middle, 64.0),
-      "Plate I · Survey No. {seed}{level.suffix(" · ")}",
-      13.0,
-      :capitals,
-      :middle,
-    ),
+    title.survey_line(point(middle, 64.0)),
     label(point(middle, 110.0), "Range of the Red Sock", 42.0, :capitals, :middle),
     label(
       point(middle, 139.0),
