@@ -79,7 +79,7 @@ fn notes(specimen: Specimen, legible: Notes) -> Html {
 // A note with a blot for its letter, and a box to pencil the letter in. The blot's shape comes from
 // `line`, which only says where it is on the plate.
 fn blotted(at: Point, topic: Topic, line: Int) -> Html {
-  kind = if topic.is_basket { "Basket" } else { "Table" }
+  kind = topic.kind.title
   center = at.moved(ink.text_width(kind, note_size, :bold) + 8.5, -5.0)
   var rng = random.new(line), edge = List<Point>()
   for i in 0..14 {

@@ -4,21 +4,27 @@ pub const wash_count = 8
 pub const washer_count = 8
 pub const dryer_count = 6
 
-// The places where loads can meet. Each stands in a habitat of its own, with one hiding place.
-pub table Place | is_basket: Bool | letter: Str {
-  basket_a      | true            | "A"
-  basket_b      | true            | "B"
-  basket_c      | true            | "C"
-  basket_d      | true            | "D"
-  basket_e      | true            | "E"
-  table_x       | false           | "X"
-  table_y       | false           | "Y"
-  table_z       | false           | "Z"
+pub table Kind | title: Str {
+  basket       | "Basket"
+  table        | "Table"
 }
 
-pub fn Place.title(self) -> Text {
-  if @is_basket { "Basket {@letter}" } else { "Table {@letter}" }
+// The places where loads can meet. Each stands in a habitat of its own, with one hiding place.
+pub table Place | kind: Kind | letter: Str {
+  basket_a      | :basket    | "A"
+  basket_b      | :basket    | "B"
+  basket_c      | :basket    | "C"
+  basket_d      | :basket    | "D"
+  basket_e      | :basket    | "E"
+  table_x       | :table     | "X"
+  table_y       | :table     | "Y"
+  table_z       | :table     | "Z"
 }
+
+pub fn Place.title(self) -> Text { "{@kind.title} {@letter}" }
+
+pub const baskets: List<Place> = Place.all.filter(place => place.kind is :basket)
+pub const tables: List<Place> = Place.all.filter(place => place.kind is :table)
 
 // A load's position in the order of washing.
 pub type Wash = Int where 0 <= it < wash_count
@@ -28,7 +34,10 @@ pub type Dryer = Int where 1 <= it <= dryer_count
 
 // One customer's washing. It's sorted before its wash at the table where it's folded afterward.
 pub data Load { came_in: Place, washer: Washer, dryer: Dryer, folded_at: Place, left_in: Place }
-  where came_in.is_basket and not folded_at.is_basket and left_in.is_basket and left_in != came_in
+  where came_in.kind is :basket
+    and folded_at.kind is :table
+    and left_in.kind is :basket
+    and left_in != came_in
 
 pub fn Load.could_gain_sock_at(self, place: Place) -> Bool {
   place == @came_in or place == @folded_at

@@ -1,14 +1,14 @@
 // What plate I tells a reader who has ordered the shades. It never holds a blotted letter, so
 // nothing that's drawn or deduced from it can give one away.
-import ./clues { Load, Place, Wash, wash_count }
+import ./clues { Kind, Load, Place, Wash, wash_count }
 import ./sightings { Sighting }
 import ./specimens { Specimen }
 
 // The three things that a specimen's notes say about baskets and tables.
-pub table Topic | is_basket: Bool | verb: Str {
-  came_in       | true            | "came in"
-  folded_at     | false           | "used"
-  left_in       | true            | "left in"
+pub table Topic | kind: Kind | verb: Str {
+  came_in       | :basket    | "came in"
+  folded_at     | :table     | "used"
+  left_in       | :basket    | "left in"
 }
 
 pub fn Topic.of(self, load: Load) -> Place {
@@ -21,12 +21,12 @@ pub fn Topic.of(self, load: Load) -> Place {
 
 pub data Entry { wash: Wash, topic: Topic }
 
-const baskets: List<Place> = Place.all.filter(place => place.is_basket)
-const tables: List<Place> = Place.all.filter(place => not place.is_basket)
-
 // The places that this entry could name, before any rule is thought of.
 pub fn Entry.letters(self) -> [Place] {
-  if @topic.is_basket { baskets } else { tables }
+  match @topic.kind {
+    :basket => clues.baskets
+    :table => clues.tables
+  }
 }
 
 // As in "No. 5 came in Basket D".

@@ -46,11 +46,10 @@ fn propose_loads(edit rng: Rng, crossings: [Place]) -> List<Load>? {
 fn possible_loads(washer: clues.Washer, dryer: clues.Dryer) -> List<Load> {
   claim every load in result { load.washer == washer }
 
-  baskets = Place.all.filter(place => place.is_basket)
   var loads = List<Load>()
-  for folded_at in Place.all.filter(place => not place.is_basket) {
-    for came_in in baskets {
-      for left_in in baskets {
+  for folded_at in clues.tables {
+    for came_in in clues.baskets {
+      for left_in in clues.baskets {
         if left_in != came_in {
           loads.push(Load { came_in, washer, dryer, folded_at, left_in })
         }

@@ -88,7 +88,11 @@ fn machines(plan: FloorPlan) -> Html {
 
 fn furnishings(habitat: Habitat) -> Html {
   (place_at, cover_at) = (habitat.place_at(), habitat.cover_at())
-  picture = if habitat.place.is_basket { furniture.basket() } else { furniture.folding_table() }
+  picture = match habitat.place.kind {
+    :basket => furniture.basket()
+    :table => furniture.folding_table()
+  }
+
   Html.join([
     habitat_name(habitat).draw(),
     placed(cover_at, [furniture.cover(habitat.cover)]),

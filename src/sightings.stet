@@ -34,6 +34,6 @@ pub fn Sighting.description(self) -> Text {
 }
 
 pub fn Sighting.sentence(self, specimen: Specimen) -> Text {
-  kind = if @blot.topic.is_basket { "basket" } else { "table" }
-  "{specimen.title()} {@blot.topic.verb} a {kind} whose habitat {@description()}."
+  topic = @blot.topic
+  "{specimen.title()} {topic.verb} a {topic.kind.name} whose habitat {@description()}."
 }
