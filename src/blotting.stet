@@ -3,7 +3,7 @@
 // Careful: plates that are already printed need the same blots from every release. Any change to
 // the order of the random draws here, or to what `deducing` can deduce, would move them.
 import random { Rng }
-import ./clues { Place, wash_count }
+import ./clues { Load, Place, wash_count }
 import ./deducing
 import ./evidence { Census, Entry, Evidence, Topic, fits }
 import ./floor_plan { FloorPlan, Wall }
@@ -54,6 +54,16 @@ fn add_sightings(
   plan: FloorPlan,
   count: Size,
 ) {
+  claim every loads: List<Load> {
+    if fits(loads, old printed) { fits(loads, printed) }
+  }
+
+  claim every sighting in printed.sightings {
+    (old printed.sightings).has(sighting) or sighting.reads_the_map(plan)
+  }
+
+  claim printed.census == old printed.census
+
   for blot in entries {
     if printed.sightings.size == count { break }
     if printed.sightings.any(other => other.blot.wash == blot.wash) { continue }
@@ -71,6 +81,12 @@ fn add_sightings(
 // Blots entries in turn until there are `count` blots, passing over any that would make a reader
 // guess. It can run out of entries first.
 fn add_blots(edit printed: Evidence, entries: [Entry], count: Size) {
+  claim every loads: List<Load> {
+    if fits(loads, old printed) { fits(loads, printed) }
+  }
+
+  claim printed.sightings == old printed.sightings and printed.census == old printed.census
+
   for entry in entries {
     if printed.blots().size == count { break }
 
