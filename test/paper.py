@@ -4,11 +4,12 @@ the smaller sheet. It also checks that each is the same puzzle as on A3, with no
 import math
 from collections import Counter
 
-import blots
-import solve
-from plates import A4, box_of, classed, gap_between, lettering_box, plate, points, tagged, units_per_mm, words
+from helpers import restoring, solving
+from helpers.cases import check_each
+from helpers.plates import A4, box_of, classed, gap_between, lettering_box, plate, points, tagged, units_per_mm, words
+from helpers.seeds import GRAZED
 
-SEEDS = [*range(24), 48, 2027, 4954, *solve.GRAZED, -2**63, 2**63 - 1]
+SEEDS = [*range(24), 48, 2027, 4954, *GRAZED, -2**63, 2**63 - 1]
 HARDER = [0, 7, 48, 2027, -2**63]
 
 
@@ -39,26 +40,18 @@ def check(seed):
             arguments = [str(seed), "--level", level, *option]
             a3, a4 = plate(*arguments), plate(*arguments, *A4)
             check_nothing_left_out(a3, a4)
-            assert solve.map_marks(a4) == solve.map_marks(a3)
+            assert solving.map_marks(a4) == solving.map_marks(a3)
             if option:
                 assert all(abs(a - b) < 0.01 for a, b in zip(sock_in_mm(a3), sock_in_mm(a4), strict=True))
             else:
                 check_squares_are_clear(a4)
                 for card, a3_card in zip(classed(a4, "specimen"), classed(a3, "specimen"), strict=True):
-                    assert solve.read_specimen(card, a4) == solve.read_specimen(a3_card, a3)
+                    assert solving.read_specimen(card, a4) == solving.read_specimen(a3_card, a3)
 
     if seed in HARDER:
-        blots.check(seed, *A4)
-    return solve.check(seed, *A4)
+        restoring.check(seed, *A4)
+    return solving.check(seed, *A4)
 
-
-covers = set()
-for seed in SEEDS:
-    try:
-        covers.add(check(seed))
-    except Exception:
-        print(f"seed {seed} failed")
-        raise
 
 # Each hiding place has its own words to fit around the sock.
-assert len(covers) == 10, f"only these hiding places came up: {covers}"
+solving.check_every_cover_came_up(check_each(SEEDS, check))

@@ -2,8 +2,9 @@
 """Prints from Chromium's own dialog, which doesn't treat margins as printing.py's requests do."""
 import signal
 
-from chromium import print_from_dialog
-from plates import A4
+from helpers.cases import case
+from helpers.chromium import print_from_dialog
+from helpers.plates import A4
 from printing import check, save
 
 # The default margins are 1 cm. Custom ones are in points, and overrule those in the file. They leave room
@@ -19,8 +20,5 @@ signal.alarm(900)  # in case Chromium never answers
 for arguments in [["2027", "--level", "hard", "--answer", *A4], ["2027", "--answer"]]:
     for is_landscape, margins, forced in WAYS:
         settings = {"isLandscapeEnabled": is_landscape, **margins}
-        try:
+        with case(f"{' '.join(arguments)} with {settings}"):
             check(print_from_dialog(save(arguments), settings), arguments, forced)
-        except Exception:
-            print(f"{' '.join(arguments)} failed, with {settings}")
-            raise

@@ -3,8 +3,9 @@
 import signal
 from concurrent.futures import ThreadPoolExecutor
 
-from chromium import new_tab, read_sheets
-from plates import plate, printed, tagged
+from helpers.cases import case
+from helpers.chromium import new_tab, read_sheets
+from helpers.plates import plate, printed, tagged
 
 PLATES = [["2027", "--level", level, *option] for level in ["easy", "medium", "hard"] for option in [[], ["--answer"]]]
 PLATES += [["-7422982538029278823", "--answer"]]
@@ -49,11 +50,8 @@ def check_on(paper):
         for arguments in ([*each, "--paper", paper] for each in PLATES):
             tab.open(save(arguments))
             for way in WAYS:
-                try:
+                with case(f"{' '.join(arguments)} with {way}"):
                     check(tab.print_to_pdf(paper_for(arguments), *way), arguments)
-                except Exception:
-                    print(f"{' '.join(arguments)} failed, with {way}")
-                    raise
 
 
 if __name__ == "__main__":

@@ -8,14 +8,14 @@ import json
 import math
 import os
 import re
-import shutil
 import statistics
 import subprocess
-import sys
 from concurrent.futures import ThreadPoolExecutor
 
-from plates import (MM, box_of, classed, find_map, ink_along, is_a4, is_clear_of, is_inside, plate, points,
-                    position, printed, strokes, tagged, units_per_mm)
+from helpers.cases import case
+from helpers.chromium import find_browser, skip
+from helpers.plates import (MM, box_of, classed, find_map, ink_along, is_a4, is_clear_of, is_inside, plate, points,
+                            position, printed, strokes, tagged, units_per_mm)
 
 FACES = ["Times New Roman", "DejaVu Serif"]
 
@@ -268,18 +268,6 @@ def set_in(face, svg):
     return source
 
 
-def skip(reason):
-    with open(os.environ["SKIP_FILE"], "w") as note:
-        note.write(reason)
-    sys.exit(0)
-
-
-def find_browser():
-    """Returns the command that starts Chromium, which refuses to start its sandbox as root. The pages are our own."""
-    browser = shutil.which("chromium") or shutil.which("google-chrome") or skip("it needs Chromium")
-    return [browser, "--disable-gpu", *(["--no-sandbox"] if os.geteuid() == 0 else [])]
-
-
 def main(drawn, measured):
     browser = find_browser()
     installed = subprocess.run("fc-list : family", shell=True, capture_output=True, text=True).stdout.split("\n")
@@ -298,11 +286,8 @@ def main(drawn, measured):
 
     for face, reports in zip(FACES, ThreadPoolExecutor().map(reports_in, FACES)):
         for (arguments, _, sheet), report in zip(cases, reports, strict=True):
-            try:
+            with case(f"{' '.join(arguments)} in {face}"):
                 check(sheet, report)
-            except Exception:
-                print(f"{' '.join(arguments)} failed, in {face}")
-                raise
 
 
 if __name__ == "__main__":

@@ -1,7 +1,7 @@
 #!/usr/bin/env python3
 """Looks at the A4 plates as render.py does at the A3 ones, with as many pixels to the inch."""
 import render
-from plates import A4
+from helpers.plates import A4
 
 # These have each of the three socks.
 DRAWN = [["7"], ["48", "--level", "medium"], ["2027", "--level", "hard"], ["6", "--answer"],

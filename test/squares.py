@@ -5,8 +5,8 @@ import cmath
 import math
 import re
 
-from plates import (A4, box_of, classed, gap_between, is_inside, length, numbers, on_page, plate, tagged, units_per_mm,
-                    words)
+from helpers.plates import (A4, box_of, classed, gap_between, is_inside, length, numbers, on_page, plate, tagged,
+                            units_per_mm, words)
 
 SEEDS = range(8)
 KINDS_OF_GARMENT = 14

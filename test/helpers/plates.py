@@ -1,4 +1,4 @@
-"""Reads a printed plate, for the scripts in this folder. Positions are on the page, after every
+"""Reads a printed plate, for the scripts in test/. Positions are on the page, after every
 transform, and an element has the fill and the stroke that it inherits."""
 import cmath
 import math

@@ -2,22 +2,36 @@
 import base64
 import contextlib
 import json
+import os
 import re
+import shutil
 import subprocess
+import sys
 import tempfile
 import time
 import zlib
 from collections import namedtuple
 from pathlib import Path
 
-from plates import numbers
-from render import find_browser
+from .plates import numbers
 
 MM_PER_INCH = 25.4
 
 # A printed sheet. `paper`, `plate` and `window` are each a left, bottom, right and top in millimetres.
 # Nothing shows outside the window.
 Sheet = namedtuple("Sheet", "paper plate window label_count")
+
+
+def skip(reason):
+    with open(os.environ["SKIP_FILE"], "w") as note:
+        note.write(reason)
+    sys.exit(0)
+
+
+def find_browser():
+    """Returns the command that starts Chromium, which refuses to start its sandbox as root. The pages are our own."""
+    browser = shutil.which("chromium") or shutil.which("google-chrome") or skip("it needs Chromium")
+    return [browser, "--disable-gpu", *(["--no-sandbox"] if os.geteuid() == 0 else [])]
 
 
 def read_messages(pipe):

@@ -1,0 +1,6 @@
+"""Seeds that have given the program trouble."""
+CROWDED = [1505, 2846, 4954, 12663, 14523, 15725, 20675, 30756]  # maps with little room for the route
+FULL = [223, 1532, 1572, 2023, 3918, 4853]  # maps with few clear spots for one of its numbers, or none
+TIGHT = [918, 3174]  # maps where an arrow has to bow out to carry its number
+GRAZED = [-7422982538029278823, 7692, 8304, 28395]  # maps where a head would come too near another's tag
+SLOW = [495, 10285]  # among the longest searches for hard's blots
