@@ -1,11 +1,9 @@
 #!/usr/bin/env python3
 """Prints from Chromium's own dialog, which doesn't treat margins as printing.py's requests do."""
-import signal
-
 from helpers.cases import case
 from helpers.chromium import print_from_dialog
 from helpers.plates import A4
-from printing import check, save
+from helpers.printouts import check, save
 
 # The default margins are 1 cm. Custom ones are in points, and overrule those in the file. They leave room
 # for the browser's own header and footer, whose words aren't the plate's.
@@ -16,7 +14,6 @@ CUSTOM = {"marginsType": 3, "isHeaderFooterEnabled": False,
 # Whether the reader chose landscape, the margins, and the millimetres of them that no file can remove.
 WAYS = [(True, NONE, 0), (True, DEFAULT, 0), (False, DEFAULT, 0), (True, CUSTOM, 10), (False, CUSTOM, 10)]
 
-signal.alarm(900)  # in case Chromium never answers
 for arguments in [["2027", "--level", "hard", "--answer", *A4], ["2027", "--answer"]]:
     for is_landscape, margins, forced in WAYS:
         settings = {"isLandscapeEnabled": is_landscape, **margins}

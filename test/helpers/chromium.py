@@ -1,25 +1,17 @@
-"""Drives Chromium over its DevTools pipe, and reads the PDFs that it prints."""
+"""Drives Chromium over its DevTools pipe."""
 import base64
 import contextlib
 import json
 import os
-import re
 import shutil
+import signal
 import subprocess
 import sys
 import tempfile
 import time
-import zlib
-from collections import namedtuple
 from pathlib import Path
 
-from .plates import numbers
-
 MM_PER_INCH = 25.4
-
-# A printed sheet. `paper`, `plate` and `window` are each a left, bottom, right and top in millimetres.
-# Nothing shows outside the window.
-Sheet = namedtuple("Sheet", "paper plate window label_count")
 
 
 def skip(reason):
@@ -60,10 +52,15 @@ class Tab:
         self.send(method, **params)
         return next(message["result"] for message in self.messages if "id" in message)
 
+    def evaluate(self, script):
+        """Returns the script's value, after waiting for it if it's a promise."""
+        reply = self.call("Runtime.evaluate", expression=script, awaitPromise=True, returnByValue=True)
+        assert "exceptionDetails" not in reply, reply
+        return reply["result"].get("value")
+
     def open(self, file):
         self.call("Page.navigate", url=Path(file).resolve().as_uri())
-        is_loaded = "document.readyState == 'complete' || new Promise(done => addEventListener('load', done))"
-        self.call("Runtime.evaluate", expression=is_loaded, awaitPromise=True)
+        self.evaluate("document.readyState == 'complete' || new Promise(done => addEventListener('load', () => done()))")
 
     def print_to_pdf(self, paper, is_landscape, margin):
         """Prints at 100%. The paper's two sides and the margin are in millimetres."""
@@ -75,6 +72,8 @@ class Tab:
 
 @contextlib.contextmanager
 def new_tab(*flags):
+    signal.alarm(900)  # in case Chromium never answers
+
     # Chromium reads its commands from descriptor 3, answers on 4, and quits when they close.
     command = ["sh", "-c", 'exec "$@" 3<&0 4>&1 </dev/null >/dev/null', "sh", *find_browser(), "--remote-debugging-pipe"]
     with subprocess.Popen([*command, *flags], stdin=subprocess.PIPE, stdout=subprocess.PIPE,
@@ -99,26 +98,3 @@ def print_from_dialog(file, settings):
         while not (saved := [pdf for pdf in map(Path.read_bytes, profile.glob("*.pdf")) if b"%%EOF" in pdf[-8:]]):
             time.sleep(0.1)
         return saved[0]
-
-
-def read_sheets(pdf):
-    """Chromium begins each page by clipping it to a rectangle, and then fills the plate's background."""
-    def in_mm(rectangle, *matrices):
-        x, y, width, height = numbers(rectangle)
-        across, up = [x, x + width], [y, y + height]
-        for matrix in reversed(matrices):
-            x_scale, y_skew, x_skew, y_scale, right, rise = numbers(matrix)
-            assert x_skew == y_skew == 0
-            across, up = [x_scale * x + right for x in across], [y_scale * y + rise for y in up]
-        return [round(points * MM_PER_INCH / 72, 2) for points in (min(across), min(up), max(across), max(up))]
-
-    sheets = []
-    for paper, contents in re.findall(rb"/Type /Page\n.*?/MediaBox \[(.*?)\].*?/Contents (\d+) 0 R", pdf, re.S):
-        stream = re.search(rb"\n%s 0 obj.*?stream\n(.*?)\nendstream" % contents, pdf, re.S)[1]
-        drawing = zlib.decompress(stream).decode()
-        opening = re.match(r"(.*) cm\nq\n(.*) re\nW\* n\nq\n(.*) cm\n.* rg\n.* gs\n(0 0 1680 1188) re\nf\n", drawing)
-        assert opening, f"this page doesn't begin with a plate: {drawing[:300]!r}"
-        page, window, placing, background = opening.groups()
-        sheets.append(Sheet(in_mm(paper.decode()), in_mm(background, page, placing), in_mm(window, page),
-                            drawing.count("\nBT\n")))
-    return sheets

@@ -362,7 +362,7 @@ def check_itinerary(answer, specimens, shades, crossings):
 
 
 def check_numbers_in_gray(answer):
-    """Each number stands out from its tag or porthole, as far as render.py asks of plate I's labels."""
+    """Each number stands out from its tag or porthole, as far as legibility.py asks of plate I's labels."""
     badges = find_badges(find_map(answer)) + find_badges(classed(answer, "itinerary")[0])
     assert len(badges) == 16
     for *shapes, number in [*badges, *read_machines(answer).values()]:

@@ -1,40 +1,30 @@
-#!/usr/bin/env python3
 """Looks at both plates as Chromium draws them, in gray, in Times and in DejaVu Serif. Markup can be
 right and still not show, because it's transparent, covered or off the page, so this goes by the
 pixels, and by the room that the browser gives each label."""
-import html
 import itertools
 import json
 import math
-import os
 import re
 import statistics
 import subprocess
 from concurrent.futures import ThreadPoolExecutor
 
-from helpers.cases import case
-from helpers.chromium import find_browser, skip
-from helpers.plates import (MM, box_of, classed, find_map, ink_along, is_a4, is_clear_of, is_inside, plate, points,
-                            position, printed, strokes, tagged, units_per_mm)
+from .cases import case
+from .chromium import new_tab, skip
+from .plates import (MM, box_of, classed, find_map, ink_along, is_a4, is_clear_of, is_inside, plate, points,
+                     position, printed, strokes, tagged, units_per_mm)
 
 FACES = ["Times New Roman", "DejaVu Serif"]
 
-# The command lines whose pixels are looked at, and more whose labels are only measured.
-DRAWN = [*([str(seed)] for seed in [0, 1, 7, 2027, 2846, -2**63]),
-         *([str(seed), "--answer"] for seed in [4, 6, 7, 2027, 4954]),
-         ["7", "--level", "medium"], ["2027", "--level", "hard"], ["2027", "--level", "hard", "--answer"]]
-MEASURED = [[str(seed), *option] for seed in [*range(30), -2**63] for option in [[], ["--answer"]]]
-MEASURED += [[str(seed), "--level", level, *option] for seed in [*range(6), -2**63]
-             for level in ["medium", "hard"] for option in [[], ["--answer"]]]
 PIXELS_PER_MM = 12  # about 300 to the inch
 RIM_MM = 4  # what a home printer can't reach
 
-# For each plate, this reports each label's box. For one that's drawn, it adds the gray pixels of the
+# For a plate, `look` reports each label's box. For one that's drawn, it adds the gray pixels of the
 # squares and the spots that it's asked for, how much of each label shows, and how much of it has some
 # other mark behind it or over it. A label's pixels are those that it would ink on a blank page. It also
 # gives the darkest gray in the sheet's rim.
-PAGE = """<!doctype html><meta charset=utf-8><body><script>
-const [plates, zoom, rim] = %s;
+SCRIPT = """
+const [zoom, rim] = %s;
 
 async function draw(svg) {
   const image = new Image();
@@ -93,24 +83,13 @@ async function look({source, squares, spots, is_drawn}) {
   const darkest = edges.flatMap(box => whole(...box)).reduce((a, b) => Math.min(a, b));
   return {labels, squares: squares.map(box => whole(...box)), spots: spots.map(pixel), rim: darkest};
 }
-
-(async () => {
-  const reports = [];
-  for (const plate of plates) reports.push(await look(plate));
-  document.body.innerHTML = "<pre></pre>";
-  document.querySelector("pre").textContent = JSON.stringify(reports);
-})();
-</script>"""
+"""
 
 
-def look_at(browser, requests, per_mm, name):
-    with open(f"{name}.html", "w", encoding="utf-8") as page:
-        page.write(PAGE % json.dumps([requests, PIXELS_PER_MM / per_mm, RIM_MM * per_mm]).replace("</", "<\\/"))
-
-    flags = ["--headless", f"--user-data-dir={name}", "--virtual-time-budget=600000"]
-    dumped = subprocess.run([*browser, *flags, "--dump-dom", "file://" + os.path.abspath(f"{name}.html")],
-                            check=True, capture_output=True, encoding="utf-8", timeout=300).stdout
-    return json.loads(html.unescape(re.search(r"<body><pre>(.*)</pre>", dumped)[1]))
+def look_at(requests, per_mm, face):
+    with new_tab("--headless", f"--user-data-dir={face.split()[0]}") as tab:
+        tab.evaluate(SCRIPT % json.dumps([PIXELS_PER_MM / per_mm, RIM_MM * per_mm]))
+        return [tab.evaluate(f"look({json.dumps(request)})") for request in requests]
 
 
 def read_square(pixels):
@@ -268,8 +247,8 @@ def set_in(face, svg):
     return source
 
 
-def main(drawn, measured):
-    browser = find_browser()
+def check_plates(drawn, measured):
+    """Takes the command lines of plates on one paper: some to look at, and more whose labels are only measured."""
     installed = subprocess.run("fc-list : family", shell=True, capture_output=True, text=True).stdout.split("\n")
     if "DejaVu Serif" not in installed or not {"Times New Roman", "Liberation Serif"} & set(installed):
         skip("it needs DejaVu Serif, and Times New Roman or Liberation Serif")
@@ -282,13 +261,9 @@ def main(drawn, measured):
                      "spots": spots_on(sheet) if i < len(drawn) else [],
                      "squares": list(map(inside_frame, classed(sheet, "quadrat")))}
                     for i, (_, svg, sheet) in enumerate(cases)]
-        return look_at(browser, requests, per_mm, face.split()[0])
+        return look_at(requests, per_mm, face)
 
     for face, reports in zip(FACES, ThreadPoolExecutor().map(reports_in, FACES)):
         for (arguments, _, sheet), report in zip(cases, reports, strict=True):
             with case(f"{' '.join(arguments)} in {face}"):
                 check(sheet, report)
-
-
-if __name__ == "__main__":
-    main(DRAWN, MEASURED)

@@ -1,6 +1,6 @@
 #!/usr/bin/env python3
-"""Looks at the A4 plates as render.py does at the A3 ones, with as many pixels to the inch."""
-import render
+"""Checks that the A4 plates can be read in gray, as legibility_a3.py does, with as many pixels to the inch."""
+from helpers import legibility
 from helpers.plates import A4
 
 # These have each of the three socks.
@@ -9,4 +9,4 @@ DRAWN = [["7"], ["48", "--level", "medium"], ["2027", "--level", "hard"], ["6", 
 MEASURED = [[str(seed), "--level", level, *option] for seed in [*range(10), -2**63]
             for level in ["easy", "hard"] for option in [[], ["--answer"]]]
 
-render.main([arguments + A4 for arguments in DRAWN], [arguments + A4 for arguments in MEASURED])
+legibility.check_plates([arguments + A4 for arguments in DRAWN], [arguments + A4 for arguments in MEASURED])
