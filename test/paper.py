@@ -6,7 +6,7 @@ from collections import Counter
 
 from helpers import restoring, solving
 from helpers.cases import check_each
-from helpers.plates import A4, box_of, classed, gap_between, lettering_box, plate, points, tagged, units_per_mm, words
+from helpers.plates import ON_A4, box_of, classed, gap_between, lettering_box, plate, points, tagged, units_per_mm, words
 from helpers.seeds import GRAZED
 
 SEEDS = [*range(24), 48, 2027, 4954, *GRAZED, -2**63, 2**63 - 1]
@@ -38,7 +38,7 @@ def check(seed):
     for level in ["easy", "medium", "hard"] if seed in HARDER else ["easy"]:
         for option in [[], ["--answer"]]:
             arguments = [str(seed), "--level", level, *option]
-            a3, a4 = plate(*arguments), plate(*arguments, *A4)
+            a3, a4 = plate(*arguments), plate(*arguments, *ON_A4)
             check_nothing_left_out(a3, a4)
             assert solving.map_marks(a4) == solving.map_marks(a3)
             if option:
@@ -49,8 +49,8 @@ def check(seed):
                     assert solving.read_specimen(card, a4) == solving.read_specimen(a3_card, a3)
 
     if seed in HARDER:
-        restoring.check(seed, *A4)
-    return solving.check(seed, *A4)
+        restoring.check(seed, *ON_A4)
+    return solving.check(seed, *ON_A4)
 
 
 # Each hiding place has its own words to fit around the sock.

@@ -5,7 +5,7 @@ import cmath
 import math
 import re
 
-from helpers.plates import (A4, box_of, classed, gap_between, is_inside, length, numbers, on_page, plate, tagged,
+from helpers.plates import (ON_A4, box_of, classed, gap_between, is_inside, length, numbers, on_page, plate, tagged,
                             units_per_mm, words)
 
 SEEDS = range(8)
@@ -74,7 +74,7 @@ def clearance(card, leftward=0):
     return min(gaps) / units_per_mm(card)
 
 
-for paper in [[], A4]:
+for paper in [[], ON_A4]:
     outlines = set()
     for seed in SEEDS:
         for card in classed(plate(str(seed), *paper), "specimen"):
@@ -83,5 +83,5 @@ for paper in [[], A4]:
     assert len(outlines) == KINDS_OF_GARMENT, f"{len(outlines)} kinds of garment came up"
 
 # The measure has to notice a square that's out of place. 7 mm to the left, they hide part of these three.
-covered = " ".join(words(card)[2] for card in classed(plate("7", *A4), "specimen") if clearance(card, leftward=7) < 0)
+covered = " ".join(words(card)[2] for card in classed(plate("7", *ON_A4), "specimen") if clearance(card, leftward=7) < 0)
 assert all(garment in covered for garment in ["underpants", "jumper", "pillowcase"]), covered

@@ -63,10 +63,10 @@ class Tab:
         self.evaluate("document.readyState == 'complete' || new Promise(done => addEventListener('load', () => done()))")
 
     def print_to_pdf(self, paper, is_landscape, margin):
-        """Prints at 100%. The paper's two sides and the margin are in millimetres."""
+        """Prints at 100%. The margin is in millimetres."""
         margins = {f"margin{side}": margin / MM_PER_INCH for side in ["Top", "Right", "Bottom", "Left"]}
         printed = self.call("Page.printToPDF", scale=1, landscape=is_landscape, **margins,
-                            paperWidth=min(paper) / MM_PER_INCH, paperHeight=max(paper) / MM_PER_INCH)
+                            paperWidth=paper.height / MM_PER_INCH, paperHeight=paper.width / MM_PER_INCH)
         return base64.b64decode(printed["data"])
 
 

@@ -11,11 +11,10 @@ from concurrent.futures import ThreadPoolExecutor
 
 from .cases import case
 from .chromium import new_tab, skip
-from .plates import (MM, box_of, classed, find_map, ink_along, is_a4, is_clear_of, is_inside, plate, points,
+from .plates import (A4, MM, box_of, classed, find_map, ink_along, is_clear_of, is_inside, paper_of, plate, points,
                      position, printed, strokes, tagged, units_per_mm)
 
 FACES = ["Times New Roman", "DejaVu Serif"]
-
 PIXELS_PER_MM = 12  # about 300 to the inch
 RIM_MM = 4  # what a home printer can't reach
 
@@ -161,7 +160,7 @@ def rooms(sheet):
         yield from columns([text for text in texts if position(text)[0] in starts], starts, left + 860)
 
     # On A4 the itinerary is narrower, with its headings two deep. Its legend runs on below the sock's toe.
-    for table in classed(sheet, "itinerary") if is_a4(sheet) else []:
+    for table in classed(sheet, "itinerary") if paper_of(sheet) == A4 else []:
         *cells, _ = table.findall("{*}text")
         starts = sorted({position(text)[0] for text in cells})
         assert len(starts) == 3

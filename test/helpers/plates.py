@@ -6,9 +6,14 @@ import os
 import re
 import subprocess
 import xml.etree.ElementTree as ElementTree
+from collections import namedtuple
 
 MM = 4  # units of the page to a millimetre of A3. A4 has the same units, and so more to a millimetre.
-A4 = ["--paper", "a4"]
+
+# The sides are in millimetres.
+Paper = namedtuple("Paper", "name width height")
+A3, A4 = Paper("a3", 420, 297), Paper("a4", 297, 210)
+ON_A4 = ["--paper", A4.name]
 
 
 def printed(*arguments):
@@ -18,32 +23,29 @@ def printed(*arguments):
 
 
 def plate(*arguments):
+    """The plate for this command line, which has to be on the paper that was asked for."""
     sheet = ElementTree.fromstring(printed(*arguments))
-    width, height = (297, 210) if "a4" in arguments else (420, 297)
-    assert (sheet.get("width"), sheet.get("height")) == (f"{width}mm", f"{height}mm")
-    assert sheet.get("viewBox") == f"0 0 {420 * MM} {297 * MM}"
+    paper = A4 if A4.name in arguments else A3
+    assert (sheet.get("width"), sheet.get("height")) == (f"{paper.width}mm", f"{paper.height}mm")
+    assert sheet.get("viewBox") == f"0 0 {A3.width * MM} {A3.height * MM}"
     assert sheet.get("preserveAspectRatio") is None  # so a viewer neither stretches nor crops it
-    place_on_page(sheet, 0, 1, max(420 * MM / width, 297 * MM / height))
+    place_on_page(sheet, 0, 1, paper)
     return sheet
 
 
-def is_a4(sheet):
-    return sheet.get("width") == "297mm"
-
-
-def place_on_page(node, offset, factor, per_mm):
-    """Records where a node's points go. As complex numbers, that's `offset + factor * point`."""
+def place_on_page(node, offset, factor, paper):
+    """Records a node's paper, and where its points go. As complex numbers, that's `offset + factor * point`."""
     for kind, arguments in re.findall(r"(\w+)\((.*?)\)", node.get("transform", "")):
         if kind == "translate":
             offset += factor * complex(*numbers(arguments))
         else:
             [amount] = numbers(arguments)
             factor *= {"scale": amount, "rotate": cmath.rect(1, math.radians(amount))}[kind]
-    node.set("placing", (offset, factor, per_mm))
+    node.set("placing", (offset, factor, paper))
     for child in node:
         for paint in ["fill", "stroke"]:
             child.attrib.setdefault(paint, node.get(paint))
-        place_on_page(child, offset, factor, per_mm)
+        place_on_page(child, offset, factor, paper)
 
 
 def numbers(text):
@@ -82,14 +84,19 @@ def length(node, name):
     return float(node.get(name)) * abs(node.get("placing")[1])
 
 
-def units_per_mm(node):
+def paper_of(node):
     return node.get("placing")[2]
+
+
+def units_per_mm(node):
+    paper = paper_of(node)
+    return max(A3.width * MM / paper.width, A3.height * MM / paper.height)
 
 
 def millimetres(node, name):
     """A length on the printed sheet. A4's millimetre isn't a round number of units, so there it's to a hundredth."""
     exact = length(node, name) / units_per_mm(node)
-    return exact if units_per_mm(node) == MM else round(exact, 2)
+    return exact if paper_of(node) == A3 else round(exact, 2)
 
 
 def points(path):

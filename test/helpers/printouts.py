@@ -4,7 +4,7 @@ import zlib
 from collections import namedtuple
 
 from .chromium import MM_PER_INCH
-from .plates import numbers, plate, printed, tagged
+from .plates import numbers, paper_of, printed, tagged
 
 # A printed sheet. `paper`, `plate` and `window` are each a left, bottom, right and top in millimetres.
 # Nothing shows outside the window.
@@ -39,24 +39,20 @@ def size_of(box):
     return right - left, top - bottom
 
 
-def paper_for(arguments):
-    return (297, 210) if "a4" in arguments else (420, 297)
-
-
-def check(pdf, arguments, margin=0):
+def check(pdf, plate, margin=0):
     """It has to be one sheet of the plate's paper, plus `margin`, with the whole plate on it at full size."""
     sheets = read_sheets(pdf)
     assert len(sheets) == 1, f"it isn't one sheet: {sheets}"
-    [sheet] = sheets
+    [sheet], paper = sheets, paper_of(plate)
     for box, extra in [(sheet.plate, 0), (sheet.paper, 2 * margin)]:
-        errors = [abs(found - extra - stated) for found, stated in zip(size_of(box), paper_for(arguments))]
+        errors = [abs(found - extra - stated) for found, stated in zip(size_of(box), [paper.width, paper.height])]
         assert max(errors) <= 1, f"it's the wrong size: {sheet}"
 
     # Chromium rounds the plate and the page to its pixels, which are a quarter of a millimetre.
     for box in [sheet.paper, sheet.window]:
         overhangs = [outward * (edge - limit) for outward, edge, limit in zip([-1, -1, 1, 1], sheet.plate, box)]
         assert max(overhangs) <= 0.25, f"it's cut off: {sheet}"
-    assert sheet.label_count == len(tagged(plate(*arguments), "text")), f"some words are missing: {sheet}"
+    assert sheet.label_count == len(tagged(plate, "text")), f"some words are missing: {sheet}"
 
 
 def save(arguments):

@@ -5,9 +5,9 @@ import math
 import re
 from collections import namedtuple
 
-from .plates import (MM, box_of, classed, contrast, corners, find_map, gap_between, gray, ink_along, is_clear_of,
-                     is_a4, is_inside, length, lettering_box, millimetres, nearest, numbers, plate, points, position,
-                     strokes, tagged, units_per_mm, words)
+from .plates import (A4, MM, box_of, classed, contrast, corners, find_map, gap_between, gray, ink_along, is_clear_of,
+                     is_inside, length, lettering_box, millimetres, nearest, numbers, paper_of, plate, points,
+                     position, strokes, tagged, units_per_mm, words)
 
 # What this module goes by. Under each heading, plate I has to tell a reader the same.
 RULES = {
@@ -201,7 +201,7 @@ def find_suspects(trail, rest, unvisited):
 
 def check_life_size(answer):
     assert millimetres(classed(answer, "ruler")[0], "width") == 100
-    assert f"10 cm, when printed on {'A4' if is_a4(answer) else 'A3'} at full size" in words(answer)
+    assert f"10 cm, when printed on {paper_of(answer).name.upper()} at full size" in words(answer)
 
     outline = points(classed(answer, "sock")[0])
 
@@ -217,7 +217,7 @@ def check_whole_sock(answer):
     of the map and the table, and on A4 its foot passes below the map."""
     outline = points(classed(answer, "sock")[0])
     map_x, map_y = position(find_map(answer))
-    left = 32 if is_a4(answer) else map_x + 850
+    left = 32 if paper_of(answer) == A4 else map_x + 850
     assert all(left < x < 1648 and 32 < y < 1156 for x, y in outline), "part of the sock is out of sight"
     assert is_clear_of((map_x - 10, map_y - 10, map_x + 850, map_y + 640), outline, 2), "the sock is on the map"
     for text in tagged(answer, "text"):
