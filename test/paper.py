@@ -6,11 +6,8 @@ from collections import Counter
 
 from helpers import restoring, solving
 from helpers.cases import check_each
-from helpers.plates import ON_A4, box_of, classed, gap_between, lettering_box, plate, points, tagged, units_per_mm, words
-from helpers.seeds import GRAZED
-
-SEEDS = [*range(24), 48, 2027, 4954, *GRAZED, -2**63, 2**63 - 1]
-HARDER = [0, 7, 48, 2027, -2**63]
+from helpers.plates import ON_A4, classed, plate, points, tagged, units_per_mm, words
+from helpers.seeds import A4_HARDER, A4_SEEDS, a4_levels
 
 
 def check_nothing_left_out(a3, a4):
@@ -21,13 +18,6 @@ def check_nothing_left_out(a3, a4):
         assert kinds[0] == kinds[1]
 
 
-def check_squares_are_clear(puzzle):
-    """The squares of cloth haven't shrunk with the rest, and they mustn't crowd any lettering."""
-    for quadrat in classed(puzzle, "quadrat"):
-        square = box_of(tagged(quadrat, "rect")[0])
-        assert all(gap_between(square, lettering_box(text)) >= 2 for text in tagged(puzzle, "text"))
-
-
 def sock_in_mm(answer):
     """How far each point of its outline is from two others, which a tilt doesn't change."""
     outline = points(classed(answer, "sock")[0])
@@ -35,7 +25,7 @@ def sock_in_mm(answer):
 
 
 def check(seed):
-    for level in ["easy", "medium", "hard"] if seed in HARDER else ["easy"]:
+    for level in a4_levels(seed):
         for option in [[], ["--answer"]]:
             arguments = [str(seed), "--level", level, *option]
             a3, a4 = plate(*arguments), plate(*arguments, *ON_A4)
@@ -44,14 +34,13 @@ def check(seed):
             if option:
                 assert all(abs(a - b) < 0.01 for a, b in zip(sock_in_mm(a3), sock_in_mm(a4), strict=True))
             else:
-                check_squares_are_clear(a4)
                 for card, a3_card in zip(classed(a4, "specimen"), classed(a3, "specimen"), strict=True):
                     assert solving.read_specimen(card, a4) == solving.read_specimen(a3_card, a3)
 
-    if seed in HARDER:
+    if seed in A4_HARDER:
         restoring.check(seed, *ON_A4)
     return solving.check(seed, *ON_A4)
 
 
 # Each hiding place has its own words to fit around the sock.
-solving.check_every_cover_came_up(check_each(SEEDS, check))
+solving.check_every_cover_came_up(check_each(A4_SEEDS, check))

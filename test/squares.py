@@ -1,14 +1,17 @@
 #!/usr/bin/env python3
-"""Checks that a specimen's square centimetre stands clear of its garment's picture, for every kind of
-garment on both papers. The picture takes in the garment's seams, strings and shadow."""
+"""Checks that each square centimetre of cloth stands clear of what's around it: of its garment's picture,
+for every kind of garment on both papers, and of all the lettering on A4. The picture takes in the
+garment's seams, strings and shadow."""
 import cmath
 import math
 import re
 
-from helpers.plates import (ON_A4, box_of, classed, gap_between, is_inside, length, numbers, on_page, plate, tagged,
-                            units_per_mm, words)
+from helpers.cases import check_each
+from helpers.plates import (ON_A4, box_of, classed, gap_between, is_inside, length, lettering_box, numbers, on_page,
+                            plate, tagged, units_per_mm, words)
+from helpers.seeds import A4_SEEDS, a4_levels
 
-SEEDS = range(8)
+GARMENT_SEEDS = range(8)
 KINDS_OF_GARMENT = 14
 STEPS = 200  # to each line or curve, which puts their points less than a unit apart
 LEAST_MM = 0.25  # more than could hide between two of those points
@@ -74,14 +77,32 @@ def clearance(card, leftward=0):
     return min(gaps) / units_per_mm(card)
 
 
-for paper in [[], ON_A4]:
+def check_clear_of_garments(*paper):
     outlines = set()
-    for seed in SEEDS:
+    for seed in GARMENT_SEEDS:
         for card in classed(plate(str(seed), *paper), "specimen"):
             assert clearance(card) >= LEAST_MM, f"{seed} {' '.join(paper)}: the square isn't clear of {words(card)[2]}"
             outlines.add(tagged(find_picture(card), "path")[0].get("d"))
     assert len(outlines) == KINDS_OF_GARMENT, f"{len(outlines)} kinds of garment came up"
 
-# The measure has to notice a square that's out of place. 7 mm to the left, they hide part of these three.
-covered = " ".join(words(card)[2] for card in classed(plate("7", *ON_A4), "specimen") if clearance(card, leftward=7) < 0)
-assert all(garment in covered for garment in ["underpants", "jumper", "pillowcase"]), covered
+
+def check_the_measure():
+    """It has to notice a square that's out of place. 7 mm to the left, they hide part of these three."""
+    cards = classed(plate("7", *ON_A4), "specimen")
+    covered = " ".join(words(card)[2] for card in cards if clearance(card, leftward=7) < 0)
+    assert all(garment in covered for garment in ["underpants", "jumper", "pillowcase"]), covered
+
+
+def check_clear_of_lettering(seed):
+    """On A4 the squares haven't shrunk with the rest, and they mustn't crowd any lettering."""
+    for level in a4_levels(seed):
+        puzzle = plate(str(seed), "--level", level, *ON_A4)
+        for quadrat in classed(puzzle, "quadrat"):
+            square = box_of(tagged(quadrat, "rect")[0])
+            assert all(gap_between(square, lettering_box(text)) >= 2 for text in tagged(puzzle, "text"))
+
+
+check_clear_of_garments()
+check_clear_of_garments(*ON_A4)
+check_the_measure()
+check_each(A4_SEEDS, check_clear_of_lettering)
