@@ -193,17 +193,21 @@ def check_hints(hints, puzzle, filling):
                           for a, b, [place] in zip(order, order[1:], shares(filling, order))]
 
 
-def marks(node):
-    return [(each.tag, each.text, each.attrib) for each in node.iter()]
+def marks_at_every_level(answer):
+    """All that's on plate II, but for what depends on the level: the file's title and the survey line, which
+    name it, and the list of restored blots."""
+    [survey_line] = [text for text in answer.findall("{*}text") if text.text.startswith("PLATE II · SURVEY NO. ")]
+    left_out = [answer.find("{*}title"), survey_line, *classed(answer, "restored")]
+    return [[(each.tag, each.text, each.attrib) for each in part.iter()] for part in answer if part not in left_out]
 
 
 def check_answer(answer, easy_answer, puzzle, filling):
-    """Apart from its title and the restored blots, plate II is easy's."""
+    """Plate II restores each blot, and is otherwise easy's."""
     [restored] = classed(answer, "restored")
     assert sorted(words(restored)[1:]) == sorted(f"No. {n} {verb} {filling[n, verb]}" for n, verb in blots_of(puzzle))
     solving.check_whole_sock(answer)
-    below = list(answer).index(answer.find("{*}text")) + 1
-    assert [marks(part) for part in answer[below:] if part is not restored] == list(map(marks, easy_answer[below:]))
+    assert not classed(easy_answer, "restored")
+    assert marks_at_every_level(answer) == marks_at_every_level(easy_answer)
 
 
 def timed(*arguments):
