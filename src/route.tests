@@ -2,6 +2,9 @@ import ./lattice { room_height, room_width }
 import ./legs { head_length }
 import ./survey
 
+// What has to be left bare around anything that's read.
+const min_blank = 2.0
+
 fn lines_for(seed: Int) -> List<List<Point>> {
   surveyed = survey.of_seed(seed)
   find_legs(surveyed.plan, surveyed.migration).map(leg => leg.line)
@@ -33,7 +36,7 @@ test "an arrow with no room for its tag bows out, so that the tag hides nothing 
   for leg in find_legs(surveyed.plan, surveyed.migration) {
     tag = leg.tag else continue
     expect not tag.holds(leg.line[0]) and tag.distance(leg.line[leg.line.size - 1]) > head_length
-    expect map.lettering(surveyed.plan).all(area => area.gap(tag) > 2.0)
+    expect map.lettering(surveyed.plan).all(area => area.gap(tag) > min_blank)
     expect tag.corners().all(corner => 0.0 < corner.x < room_width and 0.0 < corner.y < room_height)
   }
 }
